@@ -1,0 +1,136 @@
+// The rule of the game: how a howl spreads through a yard.
+import ./ear { Dog, Ear }
+import ./trial { Trial }
+
+// The beat on which each dog starts, or none if it never does. The siren is beat 0, and a dog that
+// has started keeps howling until the end.
+pub data Chorus { entries: List<Size?> }
+
+pub fn Chorus.has_started(self, dog: Dog, beat: Int) -> Bool {
+  @entries.get(dog) is some(some(entry)) and entry <= beat
+}
+
+pub fn Chorus.voice_count(self) -> Size { @entries.count(entry => entry is not none) }
+
+pub fn Chorus.is_full(self) -> Bool { @entries.all(entry => entry is not none) }
+
+pub fn Chorus.last_beat(self) -> Size { @entries.filter_map(entry => entry).max() else 0 }
+
+// Whether enough of the ear's friends have started by this beat.
+pub fn Chorus.persuades(self, ear: Ear, beat: Int) -> Bool {
+  claim result == (friends_heard(ear, @entries, beat) >= ear.threshold)
+
+  ear.friends.count(friend => @has_started(friend, beat)) >= ear.threshold
+}
+
+// The rule as the brief states it. It's kept apart from the code above, so that a slip there can't
+// change it.
+pub spec fn obeys_rule(ears: [Ear], trial: Trial, chorus: Chorus) -> Bool {
+  chorus.entries.size == ears.size and every dog, entry in chorus.entries {
+    match trial.roles[dog] {
+      :siren => entry == some(0)
+      :indoors => entry is none
+      :listening => every beat: Int {
+        (entry is some(joined) and joined <= beat + 1)
+          == (friends_heard(ears[dog], chorus.entries, beat) >= ears[dog].threshold)
+      }
+    }
+  }
+}
+
+pub spec fn friends_heard(ear: Ear, entries: [Size?], beat: Int) -> Int {
+  ear.friends.count(friend => friend < entries.size and entries[friend] is some(at) and at <= beat)
+}
+
+pub fn run(ears: [Ear], trial: Trial) -> Chorus {
+  require trial.roles.size == ears.size
+  claim obeys_rule(ears, trial, result)
+
+  var chorus = Chorus {
+    entries: trial.roles.map(role => if role == :siren { some(0) } else { none }),
+  }
+
+  var beat: Size = 0
+  loop {
+    invariant obeys_until(ears, trial, chorus.entries, beat)
+
+    next = after_beat(ears, trial, chorus, beat)
+    if next == chorus {
+      proof stays_settled(ears, trial, chorus.entries, beat)
+      return chorus
+    }
+
+    chorus = next
+    beat += 1
+  }
+}
+
+// Adds every dog that's persuaded on this beat. They all decide at once, so their order is no
+// matter.
+fn after_beat(ears: [Ear], trial: Trial, chorus: Chorus, beat: Size) -> Chorus {
+  proved require trial.roles.size == ears.size and obeys_until(ears, trial, chorus.entries, beat)
+  claim obeys_until(ears, trial, result.entries, beat + 1)
+
+  entries: List<Size?> = List.filled_by(ears.size, dog => {
+    is_waiting = trial.roles[dog] == :listening and chorus.entries[dog] is none
+    if is_waiting and chorus.persuades(ears[dog], beat) {
+      some(beat + 1)
+    } else {
+      chorus.entries[dog]
+    }
+  })
+
+  proof past_is_unchanged(ears, chorus.entries, entries, beat)
+
+  // A dog that has already joined is still persuaded, since its friends keep howling.
+  prove every ear in ears {
+    friends_heard(ear, entries, beat - 1) <= friends_heard(ear, entries, beat)
+  }
+
+  Chorus { entries }
+}
+
+// The rule, for a chorus that has only been followed as far as beat `now`.
+spec fn obeys_until(ears: [Ear], trial: Trial, entries: [Size?], now: Int) -> Bool {
+  entries.size == ears.size and every dog, entry in entries {
+    match trial.roles[dog] {
+      :siren => entry == some(0)
+      :indoors => entry is none
+      :listening => (entry else now) <= now and every beat: Int {
+        if beat < now {
+          (entry is some(joined) and joined <= beat + 1)
+            == (friends_heard(ears[dog], entries, beat) >= ears[dog].threshold)
+        }
+      }
+    }
+  }
+}
+
+// A dog that joins after beat `now` makes no difference to what was heard until then.
+proof fn past_is_unchanged(ears: [Ear], before: [Size?], after: [Size?], now: Size) {
+  require before.size == after.size
+  require every dog, entry in before {
+    after[dog] == entry or (entry is none and after[dog] == some(now + 1))
+  }
+
+  claim every ear in ears {
+    every beat: Int {
+      if beat <= now {
+        friends_heard(ear, after, beat) == friends_heard(ear, before, beat)
+      }
+    }
+  }
+}
+
+// Once a beat brings in nobody new, no later one does.
+proof fn stays_settled(ears: [Ear], trial: Trial, entries: [Size?], now: Size) {
+  require trial.roles.size == ears.size
+  require obeys_until(ears, trial, entries, now) and obeys_until(ears, trial, entries, now + 1)
+  claim every ear in ears {
+    every beat: Int {
+      if beat >= now {
+        friends_heard(ear, entries, beat) == friends_heard(ear, entries, now)
+      }
+    }
+  }
+}

@@ -1,0 +1,17 @@
+// What it takes to get one dog howling. The real yard and the player's map are both made of these.
+
+// A dog is known by its place in the yard, counting from 0.
+pub type Dog = Size
+
+pub type Threshold = Int where it >= 1
+
+// The friends are in order, so none counts twice, and two ears that mean the same are equal.
+pub type Friends = List<Dog> where every i in 1..it.size { it[i - 1] < it[i] }
+
+// The dog listens to `friends`, and joins once `threshold` of them have started.
+pub data Ear { friends: Friends = [], threshold: Threshold = 1 }
+
+// Whether this could be the ear of `dog` in a yard of `size` dogs. It may have no friends yet.
+pub fn Ear.suits(self, dog: Dog, size: Size) -> Bool {
+  @friends.all(friend => friend < size and friend != dog) and @threshold <= max(@friends.size, 1)
+}

@@ -1,0 +1,26 @@
+// What the player does with each dog before sounding the siren.
+import ./ear { Dog }
+
+pub type Role = listening | siren | indoors
+
+// A trial has a role for each dog in the yard.
+pub data Trial { roles: List<Role> }
+
+// A trial in which every dog is outside, and none has the siren.
+pub fn Trial.quiet(size: Size) -> Trial { Trial { roles: List.filled(size, Role.listening) } }
+
+pub fn Trial.starter_count(self) -> Size { @roles.count(role => role == :siren) }
+
+pub fn Trial.dogs_with(self, role: Role) -> List<Dog> {
+  var dogs = List<Dog>()
+  for dog, given in @roles {
+    if given == role { dogs.push(dog) }
+  }
+
+  dogs
+}
+
+// Gives the dog this role, or leaves it listening if it has the role already.
+pub fn Trial.toggle(edit self, dog: Dog, role: Role) {
+  @roles[dog] = if @roles[dog] == role { :listening } else { role }
+}
