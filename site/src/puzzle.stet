@@ -1,0 +1,64 @@
+// A yard to solve: the dogs' real ears, and the fewest starters that raise them all.
+import ./chorus
+import ./ear { Ear }
+import ./trial { Role, Trial }
+
+// No other file can build one of these, so every target on the page comes from `Puzzle.new`.
+pub type Puzzle { pub readonly ears: List<Ear>, pub readonly solution: Trial }
+  // The solution really wakes the entire yard.
+  claim raises(@ears, @solution)
+
+pub fn Puzzle.new(ears: [Ear]) -> Puzzle {
+  claim result.ears == ears
+
+  // No trial does it with fewer starters.
+  claim every trial: Trial {
+    if raises(ears, trial) { trial.starter_count() >= result.target() }
+  }
+
+  var sirens: Size = 0
+  loop {
+    invariant every trial: Trial {
+      if raises(ears, trial) { trial.starter_count() >= sirens }
+    }
+
+    if search(ears, [], sirens) is some(solution) { return Puzzle { ears, solution } }
+
+    // This ends, since a siren for every dog raises any yard.
+    sirens += 1
+  }
+}
+
+pub fn Puzzle.size(self) -> Size { @ears.size }
+
+pub fn Puzzle.target(self) -> Size { @solution.starter_count() }
+
+// Whether the trial sets the entire yard howling.
+pub fn raises(ears: [Ear], trial: Trial) -> Bool {
+  trial.roles.size == ears.size and chorus.run(ears, trial).is_full()
+}
+
+// Looks for a trial that raises the yard, begins with the roles in `chosen`, and has no more than
+// `sirens` starters in all.
+fn search(ears: [Ear], chosen: [Role], sirens: Size) -> Trial? {
+  claim if result is some(found) { raises(ears, found) and found.starter_count() <= sirens }
+  claim if result is none {
+    every trial: Trial {
+      if begins_with(trial, chosen) and raises(ears, trial) { trial.starter_count() > sirens }
+    }
+  }
+
+  so_far = Trial { roles: chosen }
+  if so_far.starter_count() > sirens { return none }
+  if chosen.size >= ears.size {
+    return if raises(ears, so_far) { so_far } else { none }
+  }
+
+  // A dog that's indoors never howls, so that role needn't be tried.
+  if search(ears, chosen + [Role.siren], sirens) is some(found) { return found }
+  search(ears, chosen + [Role.listening], sirens)
+}
+
+spec fn begins_with(trial: Trial, chosen: [Role]) -> Bool {
+  chosen.size <= trial.roles.size and trial.roles[..chosen.size] == chosen
+}
