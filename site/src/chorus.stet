@@ -45,6 +45,7 @@ pub spec fn friends_heard(ear: Ear, entries: [Size?], beat: Int) -> Int {
 pub fn run(ears: [Ear], trial: Trial) -> Chorus {
   require trial.roles.size == ears.size
   claim obeys_rule(ears, trial, result)
+  claim terminates
 
   var chorus = Chorus {
     entries: trial.roles.map(role => if role == :siren { some(0) } else { none }),
@@ -60,6 +61,7 @@ pub fn run(ears: [Ear], trial: Trial) -> Chorus {
       return chorus
     }
 
+    proof fewer_are_silent(chorus.entries, next.entries)
     chorus = next
     beat += 1
   }
@@ -69,7 +71,9 @@ pub fn run(ears: [Ear], trial: Trial) -> Chorus {
 // matter.
 fn after_beat(ears: [Ear], trial: Trial, chorus: Chorus, beat: Size) -> Chorus {
   proved require trial.roles.size == ears.size and obeys_until(ears, trial, chorus.entries, beat)
+  proved require beat + silent_count(chorus.entries) <= ears.size
   claim obeys_until(ears, trial, result.entries, beat + 1)
+  claim every dog, entry in chorus.entries { entry is none or result.entries[dog] == entry }
 
   entries: List<Size?> = List.filled_by(ears.size, dog => {
     is_waiting = trial.roles[dog] == :listening and chorus.entries[dog] is none
@@ -132,5 +136,18 @@ proof fn stays_settled(ears: [Ear], trial: Trial, entries: [Size?], now: Size) {
         friends_heard(ear, entries, beat) == friends_heard(ear, entries, now)
       }
     }
+  }
+}
+
+spec fn silent_count(entries: [Size?]) -> Int { entries.count(entry => entry is none) }
+
+// Each beat that changes anything brings in a dog, which is why a chorus comes to an end.
+proof fn fewer_are_silent(before: [Size?], after: [Size?]) {
+  require before.size == after.size
+  require every dog, entry in before { entry is none or after[dog] == entry }
+  claim before == after or silent_count(after) < silent_count(before)
+
+  if before.size > 0 {
+    fewer_are_silent(before[..before.size - 1], after[..after.size - 1])
   }
 }

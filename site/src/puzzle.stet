@@ -35,6 +35,9 @@ pub fn Puzzle.target(self) -> Size { @solution.starter_count() }
 
 // Whether the trial sets the entire yard howling.
 pub fn raises(ears: [Ear], trial: Trial) -> Bool {
+  claim never panics
+  claim terminates
+
   trial.roles.size == ears.size and chorus.run(ears, trial).is_full()
 }
 
