@@ -1,5 +1,5 @@
 // The rule of the game: how a howl spreads through a yard.
-import ./ear { Dog, Ear }
+import ./ear { Dog, Ear, all_dogs }
 import ./trial { Trial }
 
 // The beat on which each dog starts, or none if it never does. The siren is beat 0, and a dog that
@@ -8,6 +8,12 @@ pub data Chorus { entries: List<Size?> }
 
 pub fn Chorus.has_started(self, dog: Dog, beat: Int) -> Bool {
   @entries.get(dog) is some(some(entry)) and entry <= beat
+}
+
+pub fn Chorus.voices_on(self, beat: Int) -> List<Dog> {
+  claim every dog: Dog { result.has(dog) == @has_started(dog, beat) }
+
+  all_dogs(@entries.size).filter(dog => @has_started(dog, beat))
 }
 
 pub fn Chorus.voice_count(self) -> Size { @entries.count(entry => entry is not none) }
@@ -26,16 +32,18 @@ pub fn Chorus.persuades(self, ear: Ear, beat: Int) -> Bool {
 // The rule as the brief states it. It's kept apart from the code above, so that a slip there can't
 // change it.
 pub spec fn obeys_rule(ears: [Ear], trial: Trial, chorus: Chorus) -> Bool {
-  chorus.entries.size == ears.size and every dog, entry in chorus.entries {
-    match trial.roles[dog] {
-      :siren => entry == some(0)
-      :indoors => entry is none
-      :listening => every beat: Int {
-        (entry is some(joined) and joined <= beat + 1)
-          == (friends_heard(ears[dog], chorus.entries, beat) >= ears[dog].threshold)
+  chorus.entries.size == ears.size
+    and trial.roles.size == ears.size
+    and every dog, entry in chorus.entries {
+      match trial.roles[dog] {
+        :siren => entry == some(0)
+        :indoors => entry is none
+        :listening => every beat: Int {
+          (entry is some(joined) and joined <= beat + 1)
+            == (friends_heard(ears[dog], chorus.entries, beat) >= ears[dog].threshold)
+        }
       }
     }
-  }
 }
 
 pub spec fn friends_heard(ear: Ear, entries: [Size?], beat: Int) -> Int {

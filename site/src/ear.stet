@@ -3,6 +3,10 @@
 // A dog is known by its place in the yard, counting from 0.
 pub type Dog = Size
 
+pub fn all_dogs(size: Size) -> List<Dog> { List.filled_by(size, dog => dog) }
+
+pub fn all_but(dog: Dog, size: Size) -> List<Dog> { all_dogs(size).filter(other => other != dog) }
+
 pub type Threshold = Int where it >= 1
 
 // The friends are in order, so none counts twice, and two ears that mean the same are equal.

@@ -5,7 +5,6 @@ import ./trial { Trial }
 
 // The rule leaves nothing to chance: just one chorus obeys it.
 pub proof fn same_trial_same_chorus(ears: [Ear], trial: Trial, first: Chorus, second: Chorus) {
-  require trial.roles.size == ears.size
   require obeys_rule(ears, trial, first) and obeys_rule(ears, trial, second)
   claim first == second
 

@@ -1,5 +1,5 @@
 // What the player does with each dog before sounding the siren.
-import ./ear { Dog }
+import ./ear { Dog, all_dogs }
 
 pub type Role = listening | siren | indoors
 
@@ -12,12 +12,7 @@ pub fn Trial.quiet(size: Size) -> Trial { Trial { roles: List.filled(size, Role.
 pub fn Trial.starter_count(self) -> Size { @roles.count(role => role == :siren) }
 
 pub fn Trial.dogs_with(self, role: Role) -> List<Dog> {
-  var dogs = List<Dog>()
-  for dog, given in @roles {
-    if given == role { dogs.push(dog) }
-  }
-
-  dogs
+  all_dogs(@roles.size).filter(dog => @roles[dog] == role)
 }
 
 // Gives the dog this role, or leaves it listening if it has the role already.

@@ -1,0 +1,82 @@
+// What the trials say about one dog. All of it comes from what the player has heard.
+import ./chorus { Chorus, friends_heard, obeys_rule }
+import ./ear { Dog, Ear, Friends }
+import ./trial { Trial }
+
+// While just these dogs were howling, the dog either joined on the next beat or stayed quiet.
+pub data Clue { voices: List<Dog>, did_join: Bool }
+
+pub fn fits(ear: Ear, clue: Clue) -> Bool {
+  (ear.friends.count(friend => clue.voices.has(friend)) >= ear.threshold) == clue.did_join
+}
+
+// A dog that joined gives two clues: what was enough, and what wasn't enough the beat before.
+pub fn clues_in(trial: Trial, chorus: Chorus, dog: Dog) -> List<Clue> {
+  require dog < trial.roles.size and dog < chorus.entries.size
+
+  // The page never holds a clue against the truth.
+  claim every ears: List<Ear> {
+    if obeys_rule(ears, trial, chorus) {
+      every clue in result { fits(ears[dog], clue) }
+    }
+  }
+
+  if trial.roles[dog] != :listening { return [] }
+  entry = chorus.entries[dog] else return [clue_on(chorus, chorus.last_beat(), false)]
+  [clue_on(chorus, entry - 2, false), clue_on(chorus, entry - 1, true)]
+}
+
+fn clue_on(chorus: Chorus, beat: Int, did_join: Bool) -> Clue {
+  claim every ear: Ear {
+    fits(ear, result) == ((friends_heard(ear, chorus.entries, beat) >= ear.threshold) == did_join)
+  }
+
+  Clue { voices: chorus.voices_on(beat), did_join }
+}
+
+// Leaves out each clue that adds nothing, and puts those where the dog joined first.
+pub fn sharpest(clues: [Clue]) -> List<Clue> {
+  var kept = List<Clue>()
+  for clue in clues {
+    if clue.voices.is_empty() or kept.any(other => implies(other, clue)) { continue }
+    kept.retain(other => not implies(clue, other))
+    kept.push(clue)
+  }
+
+  kept.sorted_by(clue => (not clue.did_join, clue.voices.size))
+}
+
+// A dog that joins a few would join more, and one that ignores many would ignore some of them.
+fn implies(known: Clue, other: Clue) -> Bool {
+  if known.did_join != other.did_join { return false }
+  if known.did_join {
+    is_among(known.voices, other.voices)
+  } else {
+    is_among(other.voices, known.voices)
+  }
+}
+
+fn is_among(few: [Dog], many: [Dog]) -> Bool { few.all(dog => many.has(dog)) }
+
+// Every ear with no more than `max_friends` of the `others` that fits all the clues.
+pub fn explanations(clues: [Clue], others: Friends, max_friends: Size) -> List<Ear> {
+  var ears = List<Ear>()
+  for friends in groups_of(others, max_friends) {
+    for threshold in 1..=friends.size {
+      ear = Ear { friends, threshold }
+      if clues.all(clue => fits(ear, clue)) { ears.push(ear) }
+    }
+  }
+
+  ears
+}
+
+// Every group of no more than `max_size` of these dogs, with the smallest groups first.
+pub fn groups_of(dogs: Friends, max_size: Size) -> List<List<Dog>> {
+  var groups: List<List<Dog>> = [[]]
+  for dog in dogs {
+    groups.append(groups.filter(group => group.size < max_size).map(group => group + [dog]))
+  }
+
+  groups.sorted_by(group => group.size)
+}
