@@ -72,7 +72,7 @@ pub fn explanations(clues: [Clue], others: Friends, max_friends: Size) -> List<E
 }
 
 // Every group of no more than `max_size` of these dogs, with the smallest groups first.
-pub fn groups_of(dogs: Friends, max_size: Size) -> List<List<Dog>> {
+pub fn groups_of(dogs: [Dog], max_size: Size) -> List<List<Dog>> {
   var groups: List<List<Dog>> = [[]]
   for dog in dogs {
     groups.append(groups.filter(group => group.size < max_size).map(group => group + [dog]))

@@ -1,10 +1,13 @@
 // What the player does with each dog before sounding the siren.
+import json { Json }
 import ./ear { Dog, all_dogs }
 
 pub type Role = listening | siren | indoors
+pub Role is Json
 
 // A trial has a role for each dog in the yard.
 pub data Trial { roles: List<Role> }
+pub Trial is Json
 
 // A trial in which every dog is outside, and none has the siren.
 pub fn Trial.quiet(size: Size) -> Trial { Trial { roles: List.filled(size, Role.listening) } }

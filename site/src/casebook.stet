@@ -1,0 +1,101 @@
+// All that the player has done in one yard. This is what's saved.
+import json { Json }
+import ./clues { Clue }
+import ./chorus
+import ./ear { Dog, Ear, Threshold }
+import ./puzzle { Puzzle, raises }
+import ./trial { Trial }
+import ./verdict { Verdict }
+
+pub type Casebook {
+  pub readonly map: List<Ear>,
+  pub readonly trials: List<Trial> = [],
+  pub readonly failed_checks: Size = 0,
+  pub readonly is_confirmed: Bool = false,
+}
+
+pub Casebook is Json
+
+pub fn Casebook.new(size: Size) -> Casebook { Casebook { map: List.filled(size, Ear {}) } }
+
+// What's saved may have been edited by hand, so it's held against the yard before it's used.
+pub fn Casebook.belongs_to(self, puzzle: Puzzle) -> Bool {
+  if @map.size != puzzle.size() or (@is_confirmed and @map != puzzle.ears) { return false }
+  for dog, ear in @map {
+    if not ear.suits(dog, puzzle.size()) { return false }
+  }
+
+  @trials.all(trial => trial.roles.size == puzzle.size())
+}
+
+// A trial that's run again gives the same chorus, so it's only written down once.
+pub fn Casebook.record(edit self, trial: Trial) {
+  if not @trials.has(trial) { @trials.push(trial) }
+}
+
+pub fn Casebook.toggle_friend(edit self, dog: Dog, friend: Dog) {
+  claim if old @is_confirmed { identical(self, old self) }
+
+  if not @is_confirmed and dog != friend { @map[dog].toggle(friend) }
+}
+
+pub fn Casebook.set_threshold(edit self, dog: Dog, threshold: Threshold) {
+  claim if old @is_confirmed { identical(self, old self) }
+
+  if not @is_confirmed and threshold <= @map[dog].friends.size { @map[dog].threshold = threshold }
+}
+
+// A check only counts as failed if it gives something away, by showing a new trial.
+pub fn Casebook.check(edit self, puzzle: Puzzle) -> Verdict {
+  require @map.size == puzzle.size()
+  claim @map == old @map
+  claim @is_confirmed == (@map == puzzle.ears)
+
+  found = verdict.judge(puzzle.ears, @map, @trials)
+  @is_confirmed = found is :correct
+  if found is :surprised(_, trial) {
+    @failed_checks += 1
+    @record(trial)
+  }
+
+  found
+}
+
+pub table Star | goal: Str {
+  true_map     | "Draw the true map"
+  first_check  | "Pass on the first check"
+  full_chorus  | "Raise the yard with the fewest starters"
+}
+
+pub fn Casebook.has_earned(self, star: Star, puzzle: Puzzle) -> Bool {
+  match star {
+    :true_map => @is_confirmed
+    :first_check => @is_confirmed and @failed_checks == 0
+    :full_chorus => @fewest_starters(puzzle) == puzzle.target()
+  }
+}
+
+pub fn Casebook.stars(self, puzzle: Puzzle) -> List<Star> {
+  Star.all.filter(star => @has_earned(star, puzzle))
+}
+
+pub fn Casebook.is_solved(self, puzzle: Puzzle) -> Bool {
+  @has_earned(:true_map, puzzle) and @has_earned(:full_chorus, puzzle)
+}
+
+// The fewest starters with which the player has raised the entire yard.
+pub fn Casebook.fewest_starters(self, puzzle: Puzzle) -> Size? {
+  @trials.filter(trial => raises(puzzle.ears, trial)).map(trial => trial.starter_count()).min()
+}
+
+pub fn Casebook.clues_about(self, dog: Dog, puzzle: Puzzle) -> List<Clue> {
+  clues.sharpest(
+    @trials.flat_map(trial => clues.clues_in(trial, chorus.run(puzzle.ears, trial), dog))
+  )
+}
+
+// The book as it reads while this trial's chorus is still playing, so that it doesn't spoil the
+// end.
+pub fn Casebook.without(self, trial: Trial) -> Casebook {
+  Casebook { ..self, trials: @trials.filter(other => other != trial) }
+}

@@ -1,0 +1,75 @@
+import ./examples { relay, trial_of }
+
+fn true_book() -> Casebook { Casebook { map: relay } }
+
+test "a trial is written down once" {
+  var book = Casebook(4)
+  for letters in ["S...", ".S..", "S..."] { book.record(trial_of(letters)) }
+  expect book.trials == [trial_of("S..."), trial_of(".S..")]
+}
+
+test "erasing a friend brings the threshold back within reach" {
+  var book = true_book()
+  book.toggle_friend(2, 0)
+  expect book.map[2] == Ear { friends: [1], threshold: 1 }
+}
+
+test "only a trial that raises every dog counts toward the target" {
+  (puzzle, none_yet) =
+    (Puzzle(relay), Casebook { map: relay, trials: [trial_of(".S.."), trial_of("S..I")] })
+  expect none_yet.fewest_starters(puzzle) is none and none_yet.stars(puzzle).is_empty()
+  var book = none_yet
+  book.record(trial_of("SS.."))
+  expect book.fewest_starters(puzzle) == 2 and book.stars(puzzle).is_empty()
+  book.record(trial_of("..S."))
+  expect book.fewest_starters(puzzle) == 1 and book.stars(puzzle) == [:full_chorus]
+}
+
+test "a check that gives nothing away is free" {
+  var book = true_book()
+  book.record(trial_of("S..."))
+  book.set_threshold(2, 1)
+  expect book.check(Puzzle(relay)) is :contradicted(2, _)
+  book.set_threshold(2, 2)
+  expect book.check(Puzzle(relay)) == :correct
+  expect book.stars(Puzzle(relay)) == [:true_map, :first_check, :full_chorus]
+}
+
+test "a check that shows a new trial costs a star, and checking again costs no more" {
+  var book = true_book()
+  book.set_threshold(2, 1)
+  expect book.check(Puzzle(relay)) is :surprised(2, _)
+  expect book.check(Puzzle(relay)) is :contradicted(2, _)
+  expect book.failed_checks == 1 and book.trials.size == 1
+  book.set_threshold(2, 2)
+  expect book.check(Puzzle(relay)) == :correct
+  expect book.stars(Puzzle(relay)) == [:true_map]
+}
+
+test "a book from another yard, or a forged one, doesn't belong" {
+  puzzle = Puzzle(relay)
+  expect true_book().belongs_to(puzzle) and not Casebook(5).belongs_to(puzzle)
+  expect not Casebook { ..Casebook(4), is_confirmed: true }.belongs_to(puzzle)
+  expect not Casebook { map: relay, trials: [trial_of("S")] }.belongs_to(puzzle)
+  expect not Casebook { map: List.filled(4, Ear { friends: [9] }) }.belongs_to(puzzle)
+}
+
+type RelayDog = Int where 0 <= it < 4
+type Step = toggle(RelayDog, RelayDog) | threshold(RelayDog, RelayDog) | start(RelayDog) | check
+
+test "whatever the player does, the book still belongs and reads back" (steps: List<Step>) {
+  puzzle = Puzzle(relay)
+  var book = true_book()
+  for step in steps {
+    match step {
+      :toggle(dog, friend) => book.toggle_friend(dog, friend)
+      :threshold(dog, extra) => book.set_threshold(dog, 1 + extra)
+      :start(dog) => book.record(trial_of(".".repeat(dog) + "S" + ".".repeat(3 - dog)))
+      :check => _ = book.check(puzzle)
+    }
+
+    expect book.belongs_to(puzzle)
+  }
+
+  expect json.try_decode<Casebook>(json.encode(book)) == book
+}
