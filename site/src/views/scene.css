@@ -1,0 +1,53 @@
+.scene { position: relative; display: grid; grid-template-rows: auto 1fr; min-height: 22rem; overflow: hidden; }
+hgroup, .pack { position: relative; }
+hgroup { padding: 0.9rem 1.1rem 0; text-shadow: 0 1px 6px #070c22; }
+h2 { font-size: 1.5rem; }
+hgroup p { margin: 0; color: #d5def7; }
+
+.pack {
+  --dog-height: 9.5rem;
+  display: flex;
+  flex-wrap: wrap;
+  justify-content: center;
+  align-self: end;
+  gap: 0.1rem 0;
+  margin: 0;
+  padding: 0.5rem 3% 1.1rem;
+  list-style: none;
+}
+
+.pack.crowded { --dog-height: 6.4rem; padding-block: 2.2rem 0.7rem; }
+
+.stand { display: grid; justify-items: center; align-content: end; width: calc(100% / var(--columns)); }
+.dog { position: relative; width: min(100%, var(--dog-height) * 12 / 13); padding: 0; background: none; transition: translate 0.15s; }
+.dog:hover { translate: 0 -3px; }
+.dog > :global(.figure) { display: block; width: 100%; height: auto; }
+
+.siren {
+  position: absolute;
+  bottom: 4%;
+  left: -4%;
+  display: grid;
+  place-items: center;
+  width: 2rem;
+  height: 2rem;
+  border: 2px solid #fff;
+  border-radius: 50%;
+  background: var(--siren);
+  box-shadow: 0 0 14px 3px rgb(255 80 70 / 0.65);
+  color: #fff;
+}
+
+.tag { display: flex; align-items: center; border-radius: 1rem; background: #121b3b; font-size: 0.85rem; font-weight: 600; }
+.tag span { padding-inline: 0.7rem 0.3rem; color: var(--voice); }
+.door { display: grid; place-items: center; width: 2rem; height: 1.75rem; padding: 0; border-radius: 1rem; background: #2a3866; color: #c5d1f2; }
+.door:hover { background: #3d4f8c; }
+.door[aria-pressed="true"] { background: var(--lamp); color: #3a2410; }
+button:focus-visible { outline: 3px solid #fff; box-shadow: 0 0 0 6px #121b3b; }
+
+@media (width < 40rem) {
+  .pack, .pack.crowded { --dog-height: 6rem; gap: 0.4rem 0; padding: 4.5rem 0.25rem 0.8rem; }
+  .stand { width: 25%; }
+  .tag { font-size: 0.75rem; }
+  .tag span { padding-inline: 0.45rem 0.2rem; }
+}
