@@ -16,6 +16,17 @@ pub fn Chorus.voices_on(self, beat: Int) -> List<Dog> {
   all_dogs(@entries.size).filter(dog => @has_started(dog, beat))
 }
 
+pub fn Chorus.joining_on(self, beat: Int) -> List<Dog> {
+  @voices_on(beat).filter(dog => not @has_started(dog, beat - 1))
+}
+
+// The chorus as someone knows it who has only listened as far as this beat.
+pub fn Chorus.until(self, beat: Int) -> Chorus {
+  Chorus {
+    entries: @entries.map(entry => if entry is some(at) and at <= beat { entry } else { none }),
+  }
+}
+
 pub fn Chorus.voice_count(self) -> Size { @entries.count(entry => entry is not none) }
 
 pub fn Chorus.is_full(self) -> Bool { @entries.all(entry => entry is not none) }

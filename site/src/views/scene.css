@@ -38,6 +38,25 @@ hgroup p { margin: 0; color: #d5def7; }
   color: #fff;
 }
 
+.entry {
+  position: absolute;
+  bottom: 8%;
+  left: -14%;
+  padding: 0 0.45rem;
+  border: 2px solid #121b3b;
+  border-radius: 1rem;
+  background: var(--voice);
+  color: #121b3b;
+  font-size: 0.8rem;
+  font-weight: 700;
+}
+
+@media (prefers-reduced-motion: no-preference) {
+  .playing .siren { animation: flash 0.45s ease-in-out 4 alternate; }
+}
+
+@keyframes flash { to { scale: 1.25; box-shadow: 0 0 34px 16px rgb(255 80 70 / 0.7); } }
+
 .tag { display: flex; align-items: center; border-radius: 1rem; background: #121b3b; font-size: 0.85rem; font-weight: 600; }
 .tag span { padding-inline: 0.7rem 0.3rem; color: var(--voice); }
 .door { display: grid; place-items: center; width: 2rem; height: 1.75rem; padding: 0; border-radius: 1rem; background: #2a3866; color: #c5d1f2; }

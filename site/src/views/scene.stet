@@ -3,6 +3,8 @@ import icons { Icon }
 import ../game
 import ../huskies { husky, name }
 import ../rules/ear { Dog }
+import ../rules/trial { Role }
+import ../stage
 import ./landscape { Landscape }
 import ./portrait { Figure, Pose }
 
@@ -12,9 +14,11 @@ const row_length = 6
 pub view Scene() {
   live size = game.puzzle.size()
   live columns = if @size <= row_length { @size } else { @size.ceil_div(2) }
+  live voices = if stage.is_playing { stage.heard?.voice_count() else 0 } else { 0 }
+  live glow = F64(@voices) / F64(@size)
 
-  <section class="scene" aria-label="The yard">
-    <Landscape glow={0.0}/>
+  <section class="scene" class.playing={stage.is_playing} aria-label="The yard">
+    <Landscape glow={@glow}/>
     <hgroup>
       <h2>{game.yard.title()}</h2>
       <p>{game.yard.blurb()}</p>
@@ -25,18 +29,33 @@ pub view Scene() {
   </section>
 }
 
+table pose_for(role: Role, is_howling: Bool) -> Pose {
+  :indoors | _     => :indoors
+  _        | true  => :howling
+  _        | false => :sitting
+}
+
 view Stand(dog: Dog) {
-  live role = game.setup.roles[dog]
-  live pose = if @role == :indoors { Pose.indoors } else { Pose.sitting }
+  live role = stage.setup.roles[dog]
+
+  // A dog keeps its beat after the chorus is over, until the setup is changed.
+  live entry: Size? = if stage.shown == stage.setup and stage.heard is some(heard) {
+    heard.entries[dog]
+  } else {
+    none
+  }
+
+  live pose = pose_for(@role, stage.is_playing and @entry is not none)
 
   <li class="stand" style.--voice={husky(dog).color}>
     <button
       class="plain dog"
       aria-label="Siren for {name(dog)}"
       aria-pressed={@role == :siren}
-      on.click={game.toggle_role(dog, :siren)}
+      on.click={stage.toggle_role(dog, :siren)}
     >
       <Figure dog={dog} pose={@pose}/>
+      if @entry is some(beat) and beat > 0 { <span class="entry">"beat {beat}"</span> }
       if @role == :siren { <span class="siren"><Icon name={icons.siren}/></span> }
     </button>
     <div class="tag">
@@ -46,7 +65,7 @@ view Stand(dog: Dog) {
         aria-label="Take {name(dog)} indoors"
         aria-pressed={@role == :indoors}
         data-tip={if @role == :indoors { "Let out" } else { "Take indoors" }}
-        on.click={game.toggle_role(dog, :indoors)}
+        on.click={stage.toggle_role(dog, :indoors)}
       >
         <Icon name={icons.house}/>
       </button>

@@ -1,0 +1,24 @@
+// Steps that the page's tests share.
+import test_tabs { BrowserTab, css, wait }
+import ./huskies { name }
+
+// Sets up a trial from a letter for each dog: "S" for the siren, "I" for indoors, or ".".
+pub fn set_up(tab: BrowserTab, letters: Str) {
+  if not tab.is_disabled("Clear") { tab.click("Clear") }
+  for dog, letter in letters.bytes {
+    if letter == 'S' { tab.click("Siren for {name(dog)}") }
+    if letter == 'I' { tab.click("Take {name(dog)} indoors") }
+  }
+}
+
+// Runs a trial, and lets its chorus play to the end.
+pub fn run_trial(tab: BrowserTab, letters: Str) {
+  set_up(tab, letters)
+  tab.click("Sound the siren")
+  wait(15s)
+}
+
+// What the timeline says about each dog.
+pub fn entries(tab: BrowserTab) -> List<Text> { tab.texts(css(".track")) }
+
+pub fn commentary(tab: BrowserTab) -> Text { tab.texts(css(".controls p")).join("") }

@@ -1,0 +1,29 @@
+// The player's casebooks, which are kept in the browser.
+import json { Json }
+import storage
+import ./rules/casebook { Casebook }
+import ./rules/puzzle { Puzzle }
+import ./rules/yards { Yard }
+
+// Each book is filed under its yard's key.
+data Shelf { books: Map<Text, Casebook> = Map() }
+Shelf is Json
+
+fn Shelf.book(self, yard: Yard, puzzle: Puzzle) -> Casebook {
+  if @books.get(yard.key()) is some(book) and book.belongs_to(puzzle) { return book }
+  Casebook(puzzle.size())
+}
+
+live saved = storage.slot("casebooks", Shelf {})
+
+pub fn book(yard: Yard, puzzle: Puzzle) -> Casebook { @saved.value.book(yard, puzzle) }
+
+// The change is made to the newest saved book, so it doesn't undo what another tab has done.
+pub fn change<R: Owned>(yard: Yard, puzzle: Puzzle, make_change: pure fn(edit Casebook) -> R) -> R {
+  @saved.change(shelf => {
+    var changed = shelf.book(yard, puzzle)
+    outcome = make_change(edit changed)
+    shelf.books[yard.key()] = changed
+    outcome
+  })
+}

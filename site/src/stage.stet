@@ -1,0 +1,81 @@
+// Setting up a trial, and playing its chorus beat by beat.
+import ./game
+import ./rules/chorus { Chorus }
+import ./rules/ear { Dog }
+import ./rules/trial { Role, Trial }
+
+pub const beat_length = 900ms
+
+// The siren winds up for a beat, before the starters answer it on beat 0.
+const wind_up = -1
+
+pub var setup = Trial.quiet(game.puzzle.size())
+
+// The trial on the timeline. Until one is played, that's the last in the casebook.
+var chosen: Trial? = none
+
+pub live shown: Trial? = if @chosen is some(trial) and game.book.trials.has(trial) {
+  trial
+} else {
+  game.book.trials.last()
+}
+
+// The beat that's playing, if the shown trial is.
+pub var beat: Int? = none
+pub live is_playing = @beat is not none
+
+// As much of the shown trial's chorus as has been played.
+pub live heard: Chorus? = @shown.map(trial => {
+  whole = chorus.run(game.puzzle.ears, trial)
+  if @beat is some(now) { whole.until(now) } else { whole }
+})
+
+// A new trial is saved as it starts, but the page draws nothing from it until it has played.
+var unheard: Trial? = none
+pub live book = if @unheard is some(trial) { game.book.without(trial) } else { game.book }
+
+pub fn toggle_role(dog: Dog, role: Role) {
+  skip()
+  @setup.toggle(dog, role)
+}
+
+pub fn clear() {
+  skip()
+  @setup = Trial.quiet(game.puzzle.size())
+}
+
+pub fn sound_siren() {
+  trial = copy @setup
+  if trial.starter_count() == 0 { return }
+  is_new = not @book.trials.has(trial)
+  game.write(book => book.record(trial))
+  play(trial, is_new)
+}
+
+action play(trial: Trial, is_new: Bool) {
+  restart if running
+
+  @setup = trial
+  @chosen = trial
+  @unheard = if is_new { trial } else { none }
+  whole = chorus.run(game.puzzle.ears, trial)
+  for now in wind_up..=whole.last_beat() {
+    @beat = now
+    await sleep(beat_length)
+  }
+
+  // The last voices get time to ring, and a full chorus a little more.
+  await sleep(if whole.is_full() { beat_length * 2 } else { beat_length })
+  finish()
+}
+
+// Goes straight to the end of the chorus, if one is playing.
+pub fn skip() {
+  play.stop()
+  finish()
+}
+
+fn finish() {
+  @beat = none
+  @unheard = none
+}
