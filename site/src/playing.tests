@@ -1,6 +1,14 @@
 // Steps that the page's tests share.
 import test_tabs { BrowserTab, css, wait }
 import ./huskies { name }
+import ./sound/speaker { Sound, Speaker }
+
+// With this as its speaker, a test doesn't need a real browser.
+pub data Silence {}
+
+pub Silence is Speaker {
+  fn play(self, _sound: Sound) {}
+}
 
 // Sets up a trial from a letter for each dog: "S" for the siren, "I" for indoors, or ".".
 pub fn set_up(tab: BrowserTab, letters: Str) {

@@ -3,6 +3,7 @@ import ./game
 import ./rules/chorus { Chorus }
 import ./rules/ear { Dog }
 import ./rules/trial { Role, Trial }
+import ./sound/volume
 
 pub const beat_length = 900ms
 
@@ -37,6 +38,7 @@ pub live book = if @unheard is some(trial) { game.book.without(trial) } else { g
 pub fn toggle_role(dog: Dog, role: Role) {
   skip()
   @setup.toggle(dog, role)
+  if @setup.roles[dog] == :siren { volume.play(:yip(dog)) }
 }
 
 pub fn clear() {
@@ -55,12 +57,15 @@ pub fn sound_siren() {
 action play(trial: Trial, is_new: Bool) {
   restart if running
 
+  volume.play(:hush)
   @setup = trial
   @chosen = trial
   @unheard = if is_new { trial } else { none }
   whole = chorus.run(game.puzzle.ears, trial)
   for now in wind_up..=whole.last_beat() {
     @beat = now
+    volume.play(if now == wind_up { :siren } else { :drum })
+    for dog in whole.joining_on(now) { volume.play(:howl(dog)) }
     await sleep(beat_length)
   }
 
@@ -76,6 +81,7 @@ pub fn skip() {
 }
 
 fn finish() {
+  volume.play(:hush)
   @beat = none
   @unheard = none
 }

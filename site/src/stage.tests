@@ -1,9 +1,10 @@
 // In the first yard, Cinder sets off Aspen and Denali, Aspen sets off Biscuit, and Denali sets off
 // Cinder.
 import test_tabs { css, open_tab, wait }
-import ./playing { commentary, entries, run_trial, set_up }
+import ./playing { Silence, commentary, entries, run_trial, set_up }
+import ./sound/speaker { Speaker }
 
-with test_tabs
+with test_tabs, Speaker = Silence {}
 
 test "the chorus builds a beat at a time, and nothing shows early" {
   tab = open_tab("/")

@@ -5,6 +5,7 @@ import ../huskies { husky, name }
 import ../rules/chorus { Chorus }
 import ../rules/ear { Dog }
 import ../rules/trial { Role, Trial }
+import ../sound/voices { voice }
 import ../stage
 import ./portrait { Face }
 
@@ -70,7 +71,8 @@ view Howl(dog: Dog, beat: Size, length: Int) {
   </div>
 }
 
-fn wave(_dog: Dog, width: Int) -> Text {
-  step = 10
-  "M0 0q{step / 2} -11 {step} 0" + "t{step} 0".repeat(width / step - 1)
+// The higher a dog's voice, the tighter its wave.
+fn wave(dog: Dog, width: Int) -> Text {
+  step = (4400.0 / voice(dog).pitch).to_int_clamped(4, 30)
+  "M0 0q{step / 2} -11 {step} 0" + "t{step} 0".repeat(width / step)
 }

@@ -1,0 +1,18 @@
+// The title, and the buttons that apply to the whole page.
+import icons { Icon }
+import ../sound/volume
+
+pub view Masthead() {
+  <header class="masthead">
+    <h1>"Who Starts the Howling"</h1>
+    <button
+      class="ghost icon"
+      aria-label="Mute"
+      aria-pressed={volume.is_muted}
+      data-tip={if volume.is_muted { "Turn the sound on" } else { "Mute" }}
+      on.click={volume.toggle_mute()}
+    >
+      <Icon name={if volume.is_muted { icons.volume_x } else { icons.volume_2 }}/>
+    </button>
+  </header>
+}
