@@ -24,15 +24,17 @@ pub WebSpeaker is Speaker {
 }
 
 // A browser allows sound only after a click or a key press, so this is made for the first sound.
-var instrument: Synth? = none
+var output: (AudioContext, Synth)? = none
 var howls = List<Howl>()
 
 fn synthesize(sound: Sound) {
-  if @instrument is none and sound != :hush and window.supports("AudioContext") {
-    @instrument = Synth(AudioContext())
+  if @output is none and sound != :hush and window.supports("AudioContext") {
+    fresh = AudioContext()
+    @output = (fresh, Synth(fresh))
   }
 
-  synth = @instrument else return
+  (context, synth) = @output else return
+  if context.state != :running { wake(context) }
   match sound {
     :siren => synth.siren()
     :drum => synth.drum()
@@ -40,6 +42,13 @@ fn synthesize(sound: Sound) {
     :yip(dog) => synth.release(synth.howl(voice(dog), pan(dog)), 0.16, 0.2)
     :hush => while @howls.pop() is some(howl) { synth.release(howl, 0.0, 0.8) }
   }
+}
+
+// A phone suspends a page's sound when it's put away, and doesn't always bring it back.
+action wake(context: AudioContext) {
+  restart if running
+
+  await context.resume() catch _ { return }
 }
 
 // Spreading the dogs from left to right makes their voices easier to tell apart.

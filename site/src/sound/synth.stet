@@ -11,13 +11,15 @@ pub fn Synth.new(context: BaseAudioContext) -> Synth {
   valley = ConvolverNode(context, buffer: echoes(context))
   distance = GainNode(context, gain: 0.5)
 
-  // Ten dogs at once would clip without this.
+  // Ten dogs at once would clip without these.
   limiter = DynamicsCompressorNode(context, threshold: -14, ratio: 8)
+  headroom = GainNode(context, gain: 0.8)
   input.connect(limiter)
   input.connect(valley)
   valley.connect(distance)
   distance.connect(limiter)
-  limiter.connect(context.destination)
+  limiter.connect(headroom)
+  headroom.connect(context.destination)
   Synth { context, input }
 }
 
