@@ -21,11 +21,14 @@
 
 .app { max-width: 88rem; margin-inline: auto; padding: 0 1rem 1rem; }
 .masthead { display: flex; align-items: center; gap: 0.4rem; min-height: 3.4rem; }
-.masthead h1 { margin-inline-end: auto; font-size: 1.45rem; }
+.masthead h1 { margin: 0 auto 0 0; font-size: 1.45rem; }
 
 main { display: grid; grid-template-columns: minmax(0, 1fr) 27rem; align-items: start; gap: 0.8rem; }
 .field { display: grid; grid-template-columns: minmax(0, 1fr); gap: 0.8rem; }
 .panel { overflow: hidden; border: 1px solid var(--border); border-radius: 14px; background: var(--card); }
+.panel-head { display: flex; align-items: center; justify-content: space-between; gap: 0.5rem; padding: 0.6rem 0.9rem 0.2rem; }
+.panel-head p { margin: 0; font-size: 0.85rem; }
+h2 { margin: 0; font-family: var(--font-heading); }
 
 @media (width < 64rem) {
   main { grid-template-columns: minmax(0, 1fr); }

@@ -3,6 +3,7 @@ import widgets/tooltips
 import ./sound/speaker { Speaker, WebSpeaker }
 import ./views/controls { Controls }
 import ./views/masthead { Masthead }
+import ./views/notebook { Notebook }
 import ./views/scene { Scene }
 import ./views/timeline { Timeline }
 
@@ -16,6 +17,7 @@ view Page() {
         <div class="panel"><Scene/><Controls/></div>
         <div class="panel"><Timeline/></div>
       </div>
+      <Notebook/>
     </main>
     <tooltips.Tooltips/>
   </div>

@@ -30,3 +30,8 @@ pub fn run_trial(tab: BrowserTab, letters: Str) {
 pub fn entries(tab: BrowserTab) -> List<Text> { tab.texts(css(".track")) }
 
 pub fn commentary(tab: BrowserTab) -> Text { tab.texts(css(".controls p")).join("") }
+
+// The clues on the open page of the notebook, as a screen reader says them.
+pub fn clue_lines(tab: BrowserTab) -> List<Text> { tab.texts(css(".clue")) }
+
+pub fn summary(tab: BrowserTab) -> Text { tab.texts(css(".dog-page h3")).join("") }

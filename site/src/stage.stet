@@ -35,6 +35,10 @@ pub live heard: Chorus? = @shown.map(trial => {
 var unheard: Trial? = none
 pub live book = if @unheard is some(trial) { game.book.without(trial) } else { game.book }
 
+pub fn is_howling(dog: Dog) -> Bool {
+  @is_playing and @heard is some(so_far) and so_far.entries[dog] is not none
+}
+
 pub fn toggle_role(dog: Dog, role: Role) {
   skip()
   @setup.toggle(dog, role)

@@ -33,6 +33,9 @@ pub fn Puzzle.size(self) -> Size { @ears.size }
 
 pub fn Puzzle.target(self) -> Size { @solution.starter_count() }
 
+// The player is told this, so that there's an end to the possibilities.
+pub fn Puzzle.max_friends(self) -> Size { @ears.map(ear => ear.friends.size).max() else 0 }
+
 // Whether the trial sets the entire yard howling.
 pub fn raises(ears: [Ear], trial: Trial) -> Bool {
   claim never panics

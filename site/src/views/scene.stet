@@ -45,7 +45,7 @@ view Stand(dog: Dog) {
     none
   }
 
-  live pose = pose_for(@role, stage.is_playing and @entry is not none)
+  live pose = pose_for(@role, stage.is_howling(dog))
 
   <li class="stand" style.--voice={husky(dog).color}>
     <button

@@ -1,0 +1,38 @@
+// The player's map, and what the trials say about it.
+import ./game
+import ./rules/clues { Clue }
+import ./rules/ear { Dog, Threshold, all_but }
+import ./stage
+
+// The dog whose page of the notebook is open.
+pub var subject: Dog = 0
+
+// For each dog, the clues from the trials that have been heard.
+pub live clues_by_dog: List<List<Clue>> =
+  game.dogs.map(dog => stage.book.clues_about(dog, game.puzzle))
+
+// How many ears the subject could still have.
+pub live explanation_count = clues.explanations(
+  @clues_by_dog[@subject],
+  all_but(@subject, game.puzzle.size()),
+  game.puzzle.max_friends(),
+).size
+
+// Whether the map can't explain this clue. A dog with no friends drawn yet is left in peace.
+pub fn clashes(dog: Dog, clue: Clue) -> Bool {
+  drawn = game.book.map[dog]
+  not drawn.friends.is_empty() and not clues.fits(drawn, clue)
+}
+
+pub fn is_contradicted(dog: Dog) -> Bool { @clues_by_dog[dog].any(clue => clashes(dog, clue)) }
+
+pub fn study(dog: Dog) { @subject = dog }
+
+pub fn toggle_friend(dog: Dog, friend: Dog) {
+  game.write(book => book.toggle_friend(dog, friend))
+  @subject = dog
+}
+
+pub fn set_threshold(dog: Dog, threshold: Threshold) {
+  game.write(book => book.set_threshold(dog, threshold))
+}

@@ -1,0 +1,123 @@
+// The player's map. An arrow carries a howl from a friend to the dog that listens to it.
+import ../game
+import ../huskies { husky, name }
+import ../notes
+import ../rules/ear { Dog }
+import ../stage
+import ./portrait { Face }
+import ./ring { Point }
+
+// An arrow that's being drawn. It has no tip until the pointer has left the dog it started on.
+data Stroke { from: Dog, pointer: Int, tip: Point? = none }
+
+pub view MapDrawing() {
+  var stroke: Stroke? = none
+
+  // A drag ends with a click on the dog where it began, which mustn't open that dog's page.
+  var has_dragged = false
+
+  fn begin(dog: Dog, event: PointerEvent) {
+    @has_dragged = false
+    if event.button == 0 and not game.book.is_confirmed {
+      @stroke = Stroke { from: dog, pointer: event.id }
+    }
+  }
+
+  fn follow(event: PointerEvent) {
+    current = @stroke else return
+    if event.id != current.pointer { return }
+    is_home = ring.dog_at(point_of(event), game.puzzle.size()) == current.from
+    @stroke = Stroke { ..current, tip: if is_home { none } else { point_of(event) } }
+    if not is_home { @has_dragged = true }
+  }
+
+  fn finish(event: PointerEvent) {
+    current = @stroke else return
+    if event.id != current.pointer { return }
+    @stroke = none
+    listener = ring.dog_at(point_of(event), game.puzzle.size()) else return
+    if listener != current.from { notes.toggle_friend(listener, current.from) }
+  }
+
+  <div
+    class="map"
+    class.confirmed={game.book.is_confirmed}
+    on.pointermove={follow(event)}
+    on.pointerup={finish(event)}
+    on.pointercancel={@stroke = none}
+  >
+    <svg viewBox="0 0 {ring.width} {ring.height}" aria-hidden="true">
+      for dog, drawn in game.book.map key dog {
+        for friend in drawn.friends { <Friendship friend={friend} listener={dog}/> }
+      }
+      if @stroke is some(current) and current.tip is some(tip) {
+        <Arrow from={current.from} to={tip} class="arrow pencil"/>
+      }
+    </svg>
+    if @stroke is none and game.book.map.all(drawn => drawn.friends.is_empty()) {
+      <p class="prompt">"Drag from a dog to one that it sets off."</p>
+    }
+    for dog in game.dogs {
+      <Token
+        dog={dog}
+        on.grab={begin(dog, value)}
+        on.click={if event.click_count == 0 or not @has_dragged { notes.study(dog) }}
+      />
+    }
+  </div>
+}
+
+fn point_of(event: PointerEvent) -> Point {
+  Point { x: event.x * ring.width / event.width, y: event.y * ring.height / event.height }
+}
+
+fn place(dog: Dog) -> Point { ring.place(dog, game.puzzle.size()) }
+
+view Friendship(friend: Dog, listener: Dog) {
+  <Arrow
+    from={friend}
+    to={place(listener)}
+    class="arrow"
+    class.studied={listener == notes.subject}
+    class.ringing={stage.is_howling(friend)}
+    data-link="{name(friend)} to {name(listener)}"
+  />
+}
+
+view Arrow(from: Dog, to: Point, ...g) {
+  live shape = ring.arrow(place(from), to)
+
+  <g ... style.--voice={husky(from).color}>
+    <path class="shaft" d={@shape.shaft}/>
+    <path class="head" d={@shape.head}/>
+  </g>
+}
+
+view Token(dog: Dog, on.grab: PointerEvent, ...button) {
+  live drawn = game.book.map[dog]
+  live is_contradicted = notes.is_contradicted(dog)
+
+  // With a handler for moves as well, the button follows the pointer beyond its own edge.
+  <button
+    ...
+    class="plain token"
+    class.howling={stage.is_howling(dog)}
+    class.upper={place(dog).y < ring.height / 3.0}
+    class.left={place(dog).x < ring.width / 2.0 - 1.0}
+    class.contradicted={@is_contradicted}
+    style.--voice={husky(dog).color}
+    style.left="{place(dog).x * 100.0 / ring.width}%"
+    style.top="{place(dog).y * 100.0 / ring.height}%"
+    aria-label="Study {name(dog)}"
+    aria-description={if @is_contradicted { "Your map doesn't fit this dog's clues." }}
+    aria-pressed={dog == notes.subject}
+    on.pointerdown={on.grab(event)}
+    on.pointermove={}
+  >
+    <Face dog={dog}/>
+    <span class="name">{name(dog)}</span>
+    <span class="needs">
+      if @drawn.friends.is_empty() { "?" } else { "{@drawn.threshold}" }
+    </span>
+  </button>
+}
