@@ -2,10 +2,24 @@
 import ./game
 import ./rules/clues { Clue }
 import ./rules/ear { Dog, Threshold, all_but }
+import ./rules/verdict { Verdict }
 import ./stage
 
 // The dog whose page of the notebook is open.
 pub var subject: Dog = 0
+
+// What the last check found wrong. It lapses once the map is changed, or its trial isn't shown.
+var last_verdict: Verdict? = none
+
+pub live objection: Verdict? = match @last_verdict else :correct {
+  :correct => none
+  :unfinished(_) => @last_verdict
+  :contradicted(_, trial) | :surprised(_, trial) => if stage.shown == trial {
+    @last_verdict
+  } else {
+    none
+  }
+}
 
 // For each dog, the clues from the trials that have been heard.
 pub live clues_by_dog: List<List<Clue>> =
@@ -31,8 +45,29 @@ pub fn study(dog: Dog) { @subject = dog }
 pub fn toggle_friend(dog: Dog, friend: Dog) {
   game.write(book => book.toggle_friend(dog, friend))
   @subject = dog
+  @last_verdict = none
 }
 
 pub fn set_threshold(dog: Dog, threshold: Threshold) {
   game.write(book => book.set_threshold(dog, threshold))
+  @last_verdict = none
+}
+
+pub fn check_map() {
+  stage.skip()
+  puzzle = game.puzzle
+  found = game.write(book => book.check(puzzle))
+  @last_verdict = found
+  match found {
+    :correct => stage.cheer()
+    :unfinished(dog) => @subject = dog
+    :contradicted(dog, trial) => {
+      @subject = dog
+      stage.show(trial)
+    }
+    :surprised(dog, trial) => {
+      @subject = dog
+      stage.play(trial, true)
+    }
+  }
 }

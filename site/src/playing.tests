@@ -26,6 +26,15 @@ pub fn run_trial(tab: BrowserTab, letters: Str) {
   wait(15s)
 }
 
+// Draws a friendship for each pair of initials, such as "CA" if Cinder sets off Aspen.
+pub fn draw(tab: BrowserTab, pairs: Str) {
+  for pair in pairs.words() {
+    (friend, listener) = (name(pair[0] - 'A'), name(pair[1] - 'A'))
+    tab.click("Study {listener}")
+    tab.click("{listener} listens to {friend}")
+  }
+}
+
 // What the timeline says about each dog.
 pub fn entries(tab: BrowserTab) -> List<Text> { tab.texts(css(".track")) }
 

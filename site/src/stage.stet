@@ -58,7 +58,14 @@ pub fn sound_siren() {
   play(trial, is_new)
 }
 
-action play(trial: Trial, is_new: Bool) {
+// Puts a trial that's been heard back on the timeline and in the yard, without playing it.
+pub fn show(trial: Trial) {
+  skip()
+  @setup = trial
+  @chosen = trial
+}
+
+pub action play(trial: Trial, is_new: Bool) {
   restart if running
 
   volume.play(:hush)
@@ -76,6 +83,16 @@ action play(trial: Trial, is_new: Bool) {
   // The last voices get time to ring, and a full chorus a little more.
   await sleep(if whole.is_full() { beat_length * 2 } else { beat_length })
   finish()
+}
+
+// Each dog calls out in turn.
+pub action cheer() {
+  restart if running
+
+  for dog in copy game.dogs {
+    volume.play(:yip(dog))
+    await sleep(130ms)
+  }
 }
 
 // Goes straight to the end of the chorus, if one is playing.

@@ -61,11 +61,7 @@ pub fn Casebook.check(edit self, puzzle: Puzzle) -> Verdict {
   found
 }
 
-pub table Star | goal: Str {
-  true_map     | "Draw the true map"
-  first_check  | "Pass on the first check"
-  full_chorus  | "Raise the yard with the fewest starters"
-}
+pub type Star = true_map | first_check | full_chorus
 
 pub fn Casebook.has_earned(self, star: Star, puzzle: Puzzle) -> Bool {
   match star {

@@ -40,7 +40,9 @@ fn plan(trial: Trial) -> Text {
   if trial.starter_count() == 0 { return "Pick a dog to put the siren beside it." }
   starters = "Siren for {names(trial.dogs_with(:siren))}."
   indoors = trial.dogs_with(:indoors)
-  if indoors.is_empty() { starters } else { "{starters} Indoors: {names(indoors)}." }
+  setup = if indoors.is_empty() { starters } else { "{starters} Indoors: {names(indoors)}." }
+  if game.book.map.any(ear => ear.friends.is_empty()) { return setup }
+  "{setup} Your map expects {chorus.run(game.book.map, trial).voice_count()} to howl."
 }
 
 fn beat_by_beat(heard: Chorus, beat: Int) -> Text {

@@ -23,8 +23,8 @@ pub view Landscape(glow: F64) {
       for i, star in stars key i {
         <circle class="star" cx={star.x * 900.0} cy={star.y * 170.0} r={0.4 + star.size}/>
       }
-      <circle class="halo" cx="770" cy="72" r="34"/>
-      <circle class="moon" cx="770" cy="72" r="21"/>
+      <circle class="halo" cx="545" cy="62" r="30"/>
+      <circle class="moon" cx="545" cy="62" r="19"/>
     </svg>
     <div class="aurora"><i></i><i></i><i></i></div>
     <svg class="sky" viewBox="0 0 900 220" preserveAspectRatio="xMidYMax slice">

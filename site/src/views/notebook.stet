@@ -1,6 +1,7 @@
 // Where the player writes down who listens to whom.
 import ../game
 import ../notes
+import ./checker { Checker }
 import ./dog_page { DogPage }
 import ./map { MapDrawing }
 
@@ -16,5 +17,6 @@ pub view Notebook() {
     </header>
     <MapDrawing/>
     <DogPage dog={notes.subject}/>
+    <Checker/>
   </section>
 }

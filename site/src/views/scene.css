@@ -1,6 +1,8 @@
 .scene { position: relative; display: grid; grid-template-rows: auto 1fr; min-height: 22rem; overflow: hidden; }
-hgroup, .pack { position: relative; }
-hgroup { padding: 0.9rem 1.1rem 0; text-shadow: 0 1px 6px #070c22; }
+header, .pack { position: relative; }
+header { display: flex; flex-wrap: wrap; align-items: start; justify-content: space-between; gap: 0.4rem 1rem; padding: 0.7rem 0.7rem 0 1.1rem; }
+hgroup { flex: 1 1 16rem; text-shadow: 0 1px 6px #070c22, 0 0 12px #070c22; }
+.scoreboard { padding: 0.4rem 0.7rem; border-radius: 10px; background: rgb(8 13 32 / 0.72); }
 h2 { font-size: 1.5rem; }
 hgroup p { margin: 0; color: #d5def7; }
 
@@ -16,7 +18,7 @@ hgroup p { margin: 0; color: #d5def7; }
   list-style: none;
 }
 
-.pack.crowded { --dog-height: 6.4rem; padding-block: 2.2rem 0.7rem; }
+.pack.crowded { --dog-height: 6.4rem; padding-block: 0.8rem 0.7rem; }
 
 .stand { display: grid; justify-items: center; align-content: end; width: calc(100% / var(--columns)); }
 .dog { position: relative; width: min(100%, var(--dog-height) * 12 / 13); padding: 0; background: none; transition: translate 0.15s; }
@@ -65,7 +67,7 @@ hgroup p { margin: 0; color: #d5def7; }
 button:focus-visible { outline: 3px solid #fff; box-shadow: 0 0 0 6px #121b3b; }
 
 @media (width < 40rem) {
-  .pack, .pack.crowded { --dog-height: 6rem; gap: 0.4rem 0; padding: 4.5rem 0.25rem 0.8rem; }
+  .pack, .pack.crowded { --dog-height: 6rem; gap: 0.4rem 0; padding: 0.6rem 0.25rem 0.8rem; }
   .stand { width: 25%; }
   .tag { font-size: 0.75rem; }
   .tag span { padding-inline: 0.45rem 0.2rem; }

@@ -5,6 +5,7 @@ import ../huskies { husky, name }
 import ../rules/ear { Dog }
 import ../rules/trial { Role }
 import ../stage
+import ./goals { Goals }
 import ./landscape { Landscape }
 import ./portrait { Figure, Pose }
 
@@ -19,10 +20,13 @@ pub view Scene() {
 
   <section class="scene" class.playing={stage.is_playing} aria-label="The yard">
     <Landscape glow={@glow}/>
-    <hgroup>
-      <h2>{game.yard.title()}</h2>
-      <p>{game.yard.blurb()}</p>
-    </hgroup>
+    <header>
+      <hgroup>
+        <h2>{game.yard.title()}</h2>
+        <p>{game.yard.blurb()}</p>
+      </hgroup>
+      <Goals class="scoreboard"/>
+    </header>
     <ul class="pack" class.crowded={@size > row_length} style.--columns={@columns}>
       for dog in game.dogs { <Stand dog={dog}/> }
     </ul>

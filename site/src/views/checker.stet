@@ -1,0 +1,40 @@
+// The foot of the notebook, where the player puts the map to the test.
+import icons { Icon }
+import ../game
+import ../huskies { name }
+import ../notes
+import ../rules/verdict { Verdict }
+
+pub view Checker() {
+  <footer class="checker" class.confirmed={game.book.is_confirmed} tabindex="-1">
+    if not game.book.is_confirmed {
+      <button class="primary" on.click={notes.check_map()}>
+        <Icon name={icons.paw_print}/>"Check my map"
+      </button>
+    }
+    <p role="status" class.objection={notes.objection is not none}>{message()}</p>
+  </footer>
+}
+
+fn message() -> Text {
+  if game.book.is_confirmed { return confirmation() }
+  if notes.objection is some(found) { return explain(found) }
+  if game.book.failed_checks > 0 { return "Check again when you're ready." }
+  "Be sure first: a wrong guess costs a star."
+}
+
+fn confirmation() -> Text {
+  if game.book.is_solved(game.puzzle) { return "Your map is true, and you've met the target." }
+  starters = game.puzzle.target().with_noun("starter", "starters")
+  "Your map is true! Now use it to raise the whole yard with {starters}."
+}
+
+fn explain(found: Verdict) -> Text {
+  match found {
+    :correct => confirmation()
+    :unfinished(dog) => "Every dog has a friend, and {name(dog)} has none yet. That check was free."
+    :contradicted(dog, _) =>
+      "The trial on the timeline shows that you have {name(dog)} wrong. That check was free."
+    :surprised(dog, _) => "Not quite. Here's a trial in which {name(dog)} defies your map."
+  }
+}

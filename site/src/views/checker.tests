@@ -1,0 +1,73 @@
+import test_tabs { BrowserTab, css, open_tab, wait }
+import ../playing { Silence, commentary, draw, entries, run_trial, set_up, summary }
+import ../sound/speaker { Speaker }
+
+with test_tabs, Speaker = Silence {}
+
+fn verdict_of(tab: BrowserTab) -> Text { tab.texts(css(".checker p")).join("") }
+
+fn goals(tab: BrowserTab) -> List<Text> { tab.texts(css(".scoreboard li")) }
+
+test "an unfinished map is sent back for free" {
+  tab = open_tab("/")
+  draw(tab, "CA DC")
+  tab.click("Check my map")
+  expect verdict_of(tab) == "Every dog has a friend, and Biscuit has none yet. That check was free."
+  expect summary(tab).starts_with("Biscuit") and goals(tab)[1] == "Make no wrong guess"
+  draw(tab, "AB")
+  expect verdict_of(tab) == "Be sure first: a wrong guess costs a star."
+}
+
+test "a map that an old trial disproves is sent back to that trial for free" {
+  tab = open_tab("/")
+  run_trial(tab, "I.S.")
+  run_trial(tab, ".S..")
+  draw(tab, "CA DB DC CD")
+  tab.click("Check my map")
+  expect verdict_of(tab).starts_with("The trial on the timeline shows that you have Biscuit wrong.")
+  expect entries(tab) == ["indoors", "stayed quiet", "started", "joined on beat 1"]
+  expect goals(tab)[1] == "Make no wrong guess"
+}
+
+test "a wrong guess costs a star, and plays a trial that shows why" {
+  tab = open_tab("/")
+  draw(tab, "CA DB DC CD")
+  tab.click("Check my map")
+  expect verdict_of(tab) == "Not quite. Here's a trial in which Biscuit defies your map."
+  wait(10s)
+  expect entries(tab) == ["started", "joined on beat 1", "indoors", "indoors"]
+  run_trial(tab, ".S..")
+  expect verdict_of(tab) == "Check again when you're ready."
+  draw(tab, "DB AB")
+  tab.click("Check my map")
+  expect goals(tab)
+    == ["Draw the true map (done)", "Make no wrong guess (missed)", "Raise the yard with 1 starter"]
+}
+
+test "a true map is locked, and points to the target" {
+  tab = open_tab("/")
+  draw(tab, "CA AB DC CD")
+  tab.click("Check my map")
+  expect verdict_of(tab) == "Your map is true! Now use it to raise the whole yard with 1 starter."
+  expect goals(tab)[1] == "Make no wrong guess (done)"
+    and tab.is_disabled("Denali listens to Cinder")
+}
+
+test "the target's star waits for the fewest starters, and for the chorus to end" {
+  tab = open_tab("/")
+  run_trial(tab, "S.S.")
+  expect goals(tab)[2] == "Raise the yard with 1 starter (best: 2)"
+  set_up(tab, "...S")
+  tab.click("Sound the siren")
+  wait(2s)
+  expect goals(tab)[2] == "Raise the yard with 1 starter (best: 2)"
+  wait(10s)
+  expect goals(tab)[2] == "Raise the yard with 1 starter (done)"
+}
+
+test "a forecast comes from the player's map, and not from the real yard" {
+  tab = open_tab("/")
+  draw(tab, "BA AB DC CD")
+  set_up(tab, "..S.")
+  expect commentary(tab) == "Siren for Cinder. Your map expects 2 to howl."
+}
