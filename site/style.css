@@ -30,6 +30,9 @@ main { display: grid; grid-template-columns: minmax(0, 1fr) 27rem; align-items: 
 .panel-head p { margin: 0; font-size: 0.85rem; }
 h2 { margin: 0; font-family: var(--font-heading); }
 
+.wide-dialog { width: min(38rem, 100vw - 1rem); max-width: none; }
+.dialog-head { display: flex; align-items: center; justify-content: space-between; }
+
 @media (width < 64rem) {
   main { grid-template-columns: minmax(0, 1fr); }
 }

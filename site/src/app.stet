@@ -1,24 +1,29 @@
 // Who Starts the Howling: a game of listening to sled dogs. This file lays out the page.
+import widgets/dialog
 import widgets/tooltips
+import ./game
 import ./sound/speaker { Speaker, WebSpeaker }
 import ./views/controls { Controls }
+import ./views/history { History }
 import ./views/masthead { Masthead }
 import ./views/notebook { Notebook }
 import ./views/scene { Scene }
-import ./views/timeline { Timeline }
+import ./views/victory { Victory }
 
 with Speaker = WebSpeaker {}
 
 view Page() {
   <div class="app dark">
     <Masthead/>
-    <main>
+    <main key={game.yard.key()}>
       <div class="field">
         <div class="panel"><Scene/><Controls/></div>
-        <div class="panel"><Timeline/></div>
+        <History/>
       </div>
       <Notebook/>
     </main>
+    <Victory/>
+    <dialog.ConfirmDialog/>
     <tooltips.Tooltips/>
   </div>
 }

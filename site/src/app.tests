@@ -1,6 +1,7 @@
 import test_tabs { css, open_tab }
+import ./playing { Silence }
 
-with test_tabs
+with test_tabs, Speaker = Silence {}
 
 test "a dog has the siren or is indoors, but never both" {
   tab = open_tab("/")

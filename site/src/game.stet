@@ -1,13 +1,25 @@
 // The yard that's open, and the player's casebook for it.
+import router
 import ./rules/casebook { Casebook }
 import ./rules/ear { all_dogs }
 import ./rules/yards { Yard }
 import ./shelf
 
-pub var yard = Yard.trail(:first_snow)
+pub var yard = first_yard()
 pub live puzzle = @yard.puzzle()
 pub live dogs = all_dogs(@puzzle.size())
 pub live book = shelf.book(@yard, @puzzle)
+
+// A link decides where the page opens, and otherwise the player carries on where they were.
+fn first_yard() -> Yard {
+  if yards.from_key(router.query("yard") else "") is some(linked) { return linked }
+  shelf.last_yard else :trail(:first_snow)
+}
+
+pub fn open(next: Yard) {
+  @yard = next
+  shelf.bookmark(next)
+}
 
 pub fn write<R: Owned>(make_change: pure fn(edit Casebook) -> R) -> R {
   shelf.change(@yard, @puzzle, make_change)

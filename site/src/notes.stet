@@ -40,6 +40,11 @@ pub fn clashes(dog: Dog, clue: Clue) -> Bool {
 
 pub fn is_contradicted(dog: Dog) -> Bool { @clues_by_dog[dog].any(clue => clashes(dog, clue)) }
 
+pub fn reset() {
+  @subject = 0
+  @last_verdict = none
+}
+
 pub fn study(dog: Dog) { @subject = dog }
 
 pub fn toggle_friend(dog: Dog, friend: Dog) {

@@ -1,5 +1,5 @@
 import test_tabs { BrowserTab, css, open_tab, wait }
-import ./playing { Silence, clue_lines, run_trial, set_up, summary }
+import ./playing { Silence, clue_lines, run_trial, set_up, turn_to, summary }
 import ./sound/speaker { Speaker }
 
 with test_tabs, Speaker = Silence {}
@@ -10,7 +10,7 @@ fn has_arrow(tab: BrowserTab, link: Str) -> Bool {
 
 test "trials leave clues, and narrow down the explanations" {
   tab = open_tab("/")
-  tab.click("Study Biscuit")
+  turn_to(tab, "Biscuit")
   expect tab.is_visible("No clues yet. Leave Biscuit outside while others howl.")
   run_trial(tab, "..S.")
   expect clue_lines(tab) == ["Joined Aspen, Cinder and Denali", "Ignored Cinder"]

@@ -1,5 +1,5 @@
 // Steps that the page's tests share.
-import test_tabs { BrowserTab, css, wait }
+import test_tabs { BrowserTab, becomes_true, css }
 import ./huskies { name }
 import ./sound/speaker { Sound, Speaker }
 
@@ -23,14 +23,17 @@ pub fn set_up(tab: BrowserTab, letters: Str) {
 pub fn run_trial(tab: BrowserTab, letters: Str) {
   set_up(tab, letters)
   tab.click("Sound the siren")
-  wait(15s)
+  expect becomes_true(15s, () => not tab.is_visible("Skip"))
 }
+
+// This uses the keyboard, since a click on the map needs a real browser, which is slower.
+pub fn turn_to(tab: BrowserTab, dog: Str) { tab.press_in("Study {dog}", "enter") }
 
 // Draws a friendship for each pair of initials, such as "CA" if Cinder sets off Aspen.
 pub fn draw(tab: BrowserTab, pairs: Str) {
   for pair in pairs.words() {
     (friend, listener) = (name(pair[0] - 'A'), name(pair[1] - 'A'))
-    tab.click("Study {listener}")
+    turn_to(tab, listener)
     tab.click("{listener} listens to {friend}")
   }
 }

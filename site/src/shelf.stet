@@ -6,7 +6,7 @@ import ./rules/puzzle { Puzzle }
 import ./rules/yards { Yard }
 
 // Each book is filed under its yard's key.
-data Shelf { books: Map<Text, Casebook> = Map() }
+data Shelf { books: Map<Text, Casebook> = Map(), last_key: Text = "" }
 Shelf is Json
 
 fn Shelf.book(self, yard: Yard, puzzle: Puzzle) -> Casebook {
@@ -16,6 +16,19 @@ fn Shelf.book(self, yard: Yard, puzzle: Puzzle) -> Casebook {
 
 live saved = storage.slot("casebooks", Shelf {})
 
+pub live last_yard = yards.from_key(@saved.value.last_key)
+
+// The last few wild yards in which the player has done something, with the newest first.
+pub live wild_yards: List<Yard> = {
+  found = @saved.value.books.keys()
+    .filter_map(key => yards.from_key(key))
+    .filter(it => it is :wild(_, _))
+    .reversed()
+  found[..min(found.size, 8)]
+}
+
+pub fn bookmark(yard: Yard) { @saved.change(shelf => shelf.last_key = yard.key()) }
+
 pub fn book(yard: Yard, puzzle: Puzzle) -> Casebook { @saved.value.book(yard, puzzle) }
 
 // The change is made to the newest saved book, so it doesn't undo what another tab has done.
@@ -24,6 +37,7 @@ pub fn change<R: Owned>(yard: Yard, puzzle: Puzzle, make_change: pure fn(edit Ca
     var changed = shelf.book(yard, puzzle)
     outcome = make_change(edit changed)
     shelf.books[yard.key()] = changed
+    shelf.last_key = yard.key()
     outcome
   })
 }

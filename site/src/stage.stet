@@ -21,6 +21,9 @@ pub live shown: Trial? = if @chosen is some(trial) and game.book.trials.has(tria
   game.book.trials.last()
 }
 
+// This counts the times that a trial has been put on the timeline, for views that follow along.
+pub var showings = 0
+
 // The beat that's playing, if the shown trial is.
 pub var beat: Int? = none
 pub live is_playing = @beat is not none
@@ -50,6 +53,11 @@ pub fn clear() {
   @setup = Trial.quiet(game.puzzle.size())
 }
 
+pub fn reset() {
+  clear()
+  @chosen = none
+}
+
 pub fn sound_siren() {
   trial = copy @setup
   if trial.starter_count() == 0 { return }
@@ -61,16 +69,20 @@ pub fn sound_siren() {
 // Puts a trial that's been heard back on the timeline and in the yard, without playing it.
 pub fn show(trial: Trial) {
   skip()
+  bring_on(trial)
+}
+
+fn bring_on(trial: Trial) {
   @setup = trial
   @chosen = trial
+  @showings += 1
 }
 
 pub action play(trial: Trial, is_new: Bool) {
   restart if running
 
   volume.play(:hush)
-  @setup = trial
-  @chosen = trial
+  bring_on(trial)
   @unheard = if is_new { trial } else { none }
   whole = chorus.run(game.puzzle.ears, trial)
   for now in wind_up..=whole.last_beat() {

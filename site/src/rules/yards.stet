@@ -49,6 +49,11 @@ pub fn Yard.next_stop(self) -> Stop? {
   Stop.all.get(Int(stop) + 1)
 }
 
+// The size of wild yard to offer after this one.
+pub fn Yard.pack(self) -> Pack {
+  if self is :wild(pack, _) { pack } else { :large }
+}
+
 pub fn Yard.puzzle(self) -> Puzzle {
   match self {
     :trail(stop) => Puzzle(ears_at(stop))

@@ -1,10 +1,14 @@
 // The title, and the buttons that apply to the whole page.
 import icons { Icon }
 import ../sound/volume
+import ./picker { Picker }
 
 pub view Masthead() {
+  var is_choosing = false
+
   <header class="masthead">
     <h1>"Who Starts the Howling"</h1>
+    <button on.click={@is_choosing = true}><Icon name={icons.signpost}/>"Yards"</button>
     <button
       class="ghost icon"
       aria-label="Mute"
@@ -15,4 +19,5 @@ pub view Masthead() {
       <Icon name={if volume.is_muted { icons.volume_x } else { icons.volume_2 }}/>
     </button>
   </header>
+  if @is_choosing { <Picker on.close={@is_choosing = false}/> }
 }

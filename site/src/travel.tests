@@ -1,0 +1,100 @@
+import test_tabs { BrowserTab, css, open_blank_tab, open_tab, wait }
+import ./playing { Silence, draw, entries, run_trial, set_up, turn_to, summary }
+import ./sound/speaker { Speaker }
+
+with test_tabs, Speaker = Silence {}
+
+fn title(tab: BrowserTab) -> Text { tab.texts(css(".scene h2")).join("") }
+
+fn choose(tab: BrowserTab, label: Str) {
+  tab.click("Yards")
+  tab.click(label)
+}
+
+fn map_first_snow(tab: BrowserTab) {
+  draw(tab, "CA AB DC CD")
+  tab.click("Check my map")
+}
+
+test "solving a yard leads on to the next, and its stars are kept" {
+  tab = open_tab("/")
+  run_trial(tab, "S...")
+  map_first_snow(tab)
+  expect tab.count(css(".victory")) == 0
+  run_trial(tab, "...S")
+  expect tab.is_visible("You solved First Snow in 2 trials.")
+  tab.click("On to It Takes Two")
+  expect title(tab) == "It Takes Two" and tab.count(css(".victory")) == 0
+  tab.click("Yards")
+  expect tab.attribute("First Snow", "aria-description") == "4 dogs, 3 of 3 stars"
+  expect tab.attribute("The Gossip", "aria-description") == "7 dogs, 0 of 3 stars"
+  expect tab.count(css(".stop .earned")) == 3
+  tab.click("First Snow")
+  expect title(tab) == "First Snow" and tab.count(css(".victory")) == 0
+}
+
+test "the map can come last" {
+  tab = open_tab("/")
+  run_trial(tab, "..S.")
+  map_first_snow(tab)
+  expect tab.is_visible("You solved First Snow in 1 trial.")
+  tab.click("Stay a while")
+  run_trial(tab, "...S")
+  expect tab.count(css(".victory")) == 0
+}
+
+test "leaving a big yard in the middle of a chorus brings nothing along" {
+  tab = open_tab("/?yard=long_night")
+  turn_to(tab, "Juno")
+  set_up(tab, "SS.S.....I")
+  tab.click("Sound the siren")
+  wait(2s)
+  choose(tab, "First Snow")
+  wait(3s)
+  expect entries(tab).is_empty() and tab.count(css(".figure.sitting")) == 4
+  expect summary(tab).starts_with("Aspen") and tab.is_disabled("Sound the siren")
+  choose(tab, "The Long Night")
+  expect entries(tab).size == 10
+}
+
+test "a wild yard's address gives a friend the same chorus" {
+  tab = open_tab("/")
+  choose(tab, "New pack of 8")
+  friend = open_tab(tab.address(), browser: "friend")
+  for each_tab in [tab, friend] { run_trial(each_tab, "SSSS....") }
+  expect title(tab).starts_with("Wild Yard") and title(friend) == title(tab)
+  expect entries(tab).size == 8 and entries(friend) == entries(tab)
+  wild = title(tab)
+  choose(tab, "First Snow")
+  choose(tab, wild)
+  expect entries(tab) == entries(friend)
+}
+
+test "the page opens at the last yard, unless a link names another" {
+  choose(open_tab("/"), "Two Sleds")
+  expect title(open_tab("/")) == "Two Sleds"
+  expect title(open_tab("/?yard=nowhere")) == "Two Sleds"
+  expect title(open_tab("/?yard=old_hands")) == "Old Hands"
+}
+
+test "starting over asks first" {
+  tab = open_tab("/")
+  run_trial(tab, "S...")
+  map_first_snow(tab)
+  choose(tab, "Start First Snow over")
+  tab.click("Cancel")
+  expect tab.count(css(".arrow")) == 4
+  choose(tab, "Start First Snow over")
+  tab.click("Erase")
+  expect tab.count(css(".arrow")) == 0 and entries(tab).is_empty()
+  expect tab.count(css(".earned")) == 0
+}
+
+test "saved work that doesn't fit the yard is set aside" {
+  tab = open_blank_tab()
+  book = each(`{"map": []}`, `{"map": [{}, {}, {}, {}], "is_confirmed": true}`, "7")
+  tab.store(:local, "casebooks", `{"books": {"first_snow": ` + book + "}}")
+  tab.visit("/")
+  run_trial(tab, "S...")
+  expect entries(tab).size == 4 and tab.count(css(".earned")) == 0
+}

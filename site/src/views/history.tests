@@ -1,0 +1,45 @@
+import test_tabs { BrowserTab, css, open_tab }
+import ../playing { Silence, commentary, entries, run_trial, set_up }
+import ../sound/speaker { Speaker }
+
+with test_tabs, Speaker = Silence {}
+
+fn column(tab: BrowserTab, number: Int) -> List<Text> {
+  tab.texts(css(".logbook tbody td:nth-child({number})"))
+}
+
+test "the logbook lists each trial once, with the newest first" {
+  tab = open_tab("/")
+  tab.click("Logbook")
+  expect tab.is_visible("No trials yet.")
+  for letters in ["S...", "IIS.", "S...", "SSSS"] { run_trial(tab, letters) }
+  tab.click("Logbook")
+  expect column(tab, 1) == ["Trial 3", "Trial 2", "Trial 1"]
+  expect column(tab, 2) == ["A B C D", "Cinder", "Aspen"]
+  expect column(tab, 3) == ["", "Aspen, Biscuit", ""]
+  expect column(tab, 4) == ["4 of 4", "2 of 4", "2 of 4"]
+}
+
+test "an old trial can be brought back, to hear again or to vary" {
+  tab = open_tab("/")
+  for letters in ["IIS.", "S..."] { run_trial(tab, letters) }
+  tab.click("Logbook")
+  tab.click("Trial 1")
+  expect entries(tab) == ["indoors", "indoors", "started", "joined on beat 1"]
+  expect tab.is_visible("Trial 1 of 2") and tab.is_disabled("Earlier trial")
+  tab.click("Take Aspen indoors")
+  expect commentary(tab) == "Siren for Cinder. Indoors: Biscuit."
+  tab.click("Later trial")
+  expect entries(tab) == ["started", "joined on beat 1", "stayed quiet", "stayed quiet"]
+  expect tab.is_visible("Trial 2 of 2") and tab.is_disabled("Later trial")
+}
+
+test "the logbook doesn't give away a chorus that's still playing" {
+  tab = open_tab("/")
+  set_up(tab, "..S.")
+  tab.click("Sound the siren")
+  tab.click("Logbook")
+  expect column(tab, 4).is_empty()
+  tab.click("Skip")
+  expect column(tab, 4) == ["4 of 4"]
+}
