@@ -2,7 +2,9 @@
 import widgets/dialog
 import widgets/tooltips
 import ./game
+import ./keys
 import ./sound/speaker { Speaker, WebSpeaker }
+import ./views/coach { Coach }
 import ./views/controls { Controls }
 import ./views/history { History }
 import ./views/masthead { Masthead }
@@ -13,8 +15,9 @@ import ./views/victory { Victory }
 with Speaker = WebSpeaker {}
 
 view Page() {
-  <div class="app dark">
+  <div class="app dark" on.keydown={keys.press(event)}>
     <Masthead/>
+    <Coach/>
     <main key={game.yard.key()}>
       <div class="field">
         <div class="panel"><Scene/><Controls/></div>
