@@ -5,14 +5,22 @@
 /* It's always night here, so there's no light theme. */
 :root {
   --font-heading: "Iowan Old Style", "Palatino Linotype", Palatino, Georgia, "Liberation Serif", serif;
-  --font-size: 15px;
+  --font-size: 0.9375rem;
   --radius: 10px;
   --background: #080d20;
+  --foreground: #eef2ff;
   --card: #111936;
+  --sidebar: #111936;
+  --secondary: #25326a;
+  --secondary-foreground: #eef2ff;
+  --accent: #2c3b7a;
+  --accent-foreground: #eef2ff;
   --popover: #172146;
   --muted: #1b2650;
   --border: #27335f;
   --muted-foreground: #a3b0d6;
+  --primary-text: #7fe9c5;
+  --selected: #25326a;
   --siren: #e0392f;
   --lamp: #ffd98a;
   --wrong: #ff958c;
@@ -32,6 +40,10 @@ h2 { margin: 0; font-family: var(--font-heading); }
 
 .wide-dialog { width: min(38rem, 100vw - 1rem); max-width: none; }
 .dialog-head { display: flex; align-items: center; justify-content: space-between; }
+
+@media (width >= 1700px) and (height >= 900px) {
+  html { font-size: 118%; }
+}
 
 @media (width < 64rem) {
   main { grid-template-columns: minmax(0, 1fr); }

@@ -6,7 +6,7 @@ pub table Husky | title: Str | color: Literal | coat: Literal | eyes: Literal {
   biscuit       | "Biscuit"  | "#ffd166"      | "#c99a62"     | "#8a5526"
   cinder        | "Cinder"   | "#ff7b72"      | "#2f3442"     | "#f0b13e"
   denali        | "Denali"   | "#b79cff"      | "#4a5063"     | "#9a6430"
-  echo          | "Echo"     | "#6ee7b0"      | "#b4bdcd"     | "#7fd8ff"
+  echo          | "Echo"     | "#6ee7b0"      | "#c7bba9"     | "#7fd8ff"
   fjord         | "Fjord"    | "#7f9dff"      | "#3b4a68"     | "#bfeaff"
   ginger        | "Ginger"   | "#ffa55c"      | "#b5592f"     | "#7fd8ff"
   hazel         | "Hazel"    | "#c3e36a"      | "#7a5640"     | "#c9a23c"

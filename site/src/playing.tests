@@ -26,6 +26,13 @@ pub fn run_trial(tab: BrowserTab, letters: Str) {
   expect becomes_true(15s, () => not tab.is_visible("Skip"))
 }
 
+// Runs a trial without waiting for its chorus, which takes a real browser some seconds to draw.
+pub fn skim_trial(tab: BrowserTab, letters: Str) {
+  set_up(tab, letters)
+  tab.click("Sound the siren")
+  tab.click("Skip")
+}
+
 // This uses the keyboard, since a click on the map needs a real browser, which is slower.
 pub fn turn_to(tab: BrowserTab, dog: Str) { tab.press_in("Study {dog}", "enter") }
 

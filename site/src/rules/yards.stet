@@ -7,7 +7,7 @@ pub table Stop | title: Str       | blurb: Str {
   first_snow   | "First Snow"     | "Four pups, and each listens to just one other."
   it_takes_two | "It Takes Two"   | "Some of these dogs won't budge for a single friend."
   two_sleds    | "Two Sleds"      | "Two teams share this yard, and barely speak."
-  the_gossip   | "The Gossip"     | "The dog that everyone hears may not be the one to start."
+  the_gossip   | "The Gossip"     | "The dog with the most listeners may not be one to start."
   old_hands    | "Old Hands"      | "These veterans have heard it all, and take some persuading."
   long_night   | "The Long Night" | "The whole kennel is out, and dawn is weeks away."
 }

@@ -4,7 +4,9 @@ import ../game
 import ../stage
 
 pub view Coach() {
-  if advice() is some(text) { <p class="coach"><Icon name={icons.lightbulb}/><span>{text}</span></p> }
+  if advice() is some(text) {
+    <p class="coach"><Icon name={icons.lightbulb}/><span>{text}</span></p>
+  }
 }
 
 fn advice() -> Text? {
@@ -19,7 +21,10 @@ fn advice() -> Text? {
 
 fn first_lesson() -> Text {
   book = stage.book
-  if book.is_confirmed { return "Follow your arrows. Which one dog would set off all the others?" }
+  if book.is_confirmed {
+    return "Follow your arrows. Which one dog would set off all the others?"
+  }
+
   if book.trials.is_empty() {
     return "Every dog howls when its friend does, but who listens to whom? Pick a dog, and sound the siren."
   }

@@ -8,7 +8,9 @@ pub view Help(on.close) {
   <dialog.Dialog class="wide-dialog" aria-label="How to play" on.close={on.close()}>
     <header class="dialog-head">
       <h2>"How to play"</h2>
-      <button class="ghost icon" aria-label="Close" on.click={on.close()}><Icon name={icons.x}/></button>
+      <button class="ghost icon" aria-label="Close" on.click={on.close()}>
+        <Icon name={icons.x}/>
+      </button>
     </header>
     <p>
       "Each husky listens to a few friends, and joins a howl one beat after enough of them have "

@@ -1,5 +1,5 @@
 import test_tabs { BrowserTab, css, open_tab }
-import ../playing { Silence, commentary, entries, run_trial, set_up }
+import ../playing { Silence, commentary, entries, set_up, skim_trial }
 import ../sound/speaker { Speaker }
 
 with test_tabs, Speaker = Silence {}
@@ -8,21 +8,26 @@ fn column(tab: BrowserTab, number: Int) -> List<Text> {
   tab.texts(css(".logbook tbody td:nth-child({number})"))
 }
 
+fn roll_calls(tab: BrowserTab, number: Int) -> List<Text> {
+  tab.texts(css(".logbook tbody td:nth-child({number}) .sr-only"))
+}
+
 test "the logbook lists each trial once, with the newest first" {
   tab = open_tab("/")
   tab.click("Logbook")
   expect tab.is_visible("No trials yet.")
-  for letters in ["S...", "IIS.", "S...", "SSSS"] { run_trial(tab, letters) }
+  for letters in ["S...", "IIS.", "S...", "SSSS"] { skim_trial(tab, letters) }
   tab.click("Logbook")
   expect column(tab, 1) == ["Trial 3", "Trial 2", "Trial 1"]
-  expect column(tab, 2) == ["A B C D", "Cinder", "Aspen"]
-  expect column(tab, 3) == ["", "Aspen, Biscuit", ""]
+  expect roll_calls(tab, 2) == ["Aspen, Biscuit, Cinder and Denali", "Cinder", "Aspen"]
+  expect roll_calls(tab, 3) == ["nobody", "Aspen and Biscuit", "nobody"]
+  expect tab.texts(css(".roll-call b")).join("") == "ABCDCABA"
   expect column(tab, 4) == ["4 of 4", "2 of 4", "2 of 4"]
 }
 
 test "an old trial can be brought back, to hear again or to vary" {
   tab = open_tab("/")
-  for letters in ["IIS.", "S..."] { run_trial(tab, letters) }
+  for letters in ["IIS.", "S..."] { skim_trial(tab, letters) }
   tab.click("Logbook")
   tab.click("Trial 1")
   expect entries(tab) == ["indoors", "indoors", "started", "joined on beat 1"]

@@ -38,3 +38,8 @@
 }
 
 @keyframes drift { from { translate: -4% 0; } to { translate: 5% 5%; } }
+
+/* In a narrow window, the moon would be behind the yard's name. */
+@media (width < 50rem), (64rem <= width < 76rem) {
+  .moon, .halo { display: none; }
+}

@@ -2,22 +2,22 @@
 import fields
 import extra/data_table
 import ../game
-import ../huskies { initial, name }
+import ../huskies { husky, initial, names }
 import ../rules/chorus
 import ../rules/ear { Dog }
 import ../rules/trial { Trial }
 import ../stage
 
-data Entry { number: Int, starters: Text, indoors: Text, howled: Int }
+data Entry { number: Int, starters: Int, indoors: Int, howled: Int }
 Entry is fields.Fields
 
 pub view Logbook(on.choose: Trial) {
   live entries = List.filled_by(stage.book.trials.size, at => entry_for(at, stage.book.trials[at]))
   live columns = [
-    data_table.column("number", "Trial"),
+    data_table.column("number", "Trial", width: 68),
     data_table.column("starters", "Starters"),
     data_table.column("indoors", "Indoors"),
-    data_table.column("howled", "Howled", numeric: true),
+    data_table.column("howled", "Howled", width: 84, numeric: true),
   ]
   live table = data_table.table(
     @entries,
@@ -35,15 +35,14 @@ pub view Logbook(on.choose: Trial) {
     class="logbook"
   >
     view cell(entry, field) {
+      trial = stage.book.trials.get(entry.number - 1) else return
       match field {
-        "number" => <button
-          class="link row-link"
-          on.click={on.choose(stage.book.trials[entry.number - 1])}
-        >
+        "number" => <button class="link row-link" on.click={on.choose(trial)}>
           "Trial {entry.number}"
         </button>
-        "howled" => "{entry.howled} of {game.puzzle.size()}"
-        else => "{@table.cell_text(entry, field)}"
+        "starters" => <RollCall dogs={trial.dogs_with(:siren)}/>
+        "indoors" => <RollCall dogs={trial.dogs_with(:indoors)}/>
+        else => "{entry.howled} of {game.puzzle.size()}"
       }
     }
   </data_table.Table>
@@ -52,13 +51,18 @@ pub view Logbook(on.choose: Trial) {
 fn entry_for(position: Int, trial: Trial) -> Entry {
   Entry {
     number: position + 1,
-    starters: roll_call(trial.dogs_with(:siren)),
-    indoors: roll_call(trial.dogs_with(:indoors)),
+    starters: trial.starter_count(),
+    indoors: trial.dogs_with(:indoors).size,
     howled: chorus.run(game.puzzle.ears, trial).voice_count(),
   }
 }
 
-// More than three names wouldn't fit in a cell.
-fn roll_call(dogs: [Dog]) -> Text {
-  if dogs.size <= 3 { dogs.map(name).join(", ") } else { dogs.map(initial).join(" ") }
+// Names don't fit once there are more than a few, so initials stand in for them.
+view RollCall(dogs: [Dog]) {
+  <span class="sr-only">{names(dogs)}</span>
+  <span class="roll-call" aria-hidden="true">
+    for dog in dogs {
+      <b style.background-color={husky(dog).color}>{initial(dog)}</b>
+    }
+  </span>
 }

@@ -5,6 +5,7 @@
 .shaft { fill: none; stroke: var(--voice); stroke-width: 1.6; stroke-linecap: round; }
 .head { fill: var(--voice); }
 .map :global(.arrow) { opacity: 0.5; }
+.map.confirmed :global(.arrow) { opacity: 0.85; }
 .map :global(.arrow:is(.studied, .ringing, .pencil)) { opacity: 1; }
 :global(.studied) > .shaft, :global(.ringing) > .shaft { stroke-width: 3; }
 :global(.pencil) > .shaft, :global(.ringing) > .shaft { stroke-dasharray: 3 7; }

@@ -11,7 +11,12 @@ pub view Masthead() {
   <header class="masthead">
     <h1>"Who Starts the Howling"</h1>
     <button on.click={@is_choosing = true}><Icon name={icons.signpost}/>"Yards"</button>
-    <button class="ghost icon" aria-label="How to play" data-tip="How to play" on.click={@is_helping = true}>
+    <button
+      class="ghost icon"
+      aria-label="How to play"
+      data-tip="How to play"
+      on.click={@is_helping = true}
+    >
       <Icon name={icons.circle_question_mark}/>
     </button>
     <button

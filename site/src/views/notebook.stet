@@ -6,17 +6,19 @@ import ./dog_page { DogPage }
 import ./map { MapDrawing }
 
 pub view Notebook() {
-  live most = game.puzzle.max_friends()
-
   <section class="panel" aria-label="Notebook">
     <header class="panel-head">
       <h2>"Your map"</h2>
-      <p class="muted">
-        if @most == 1 { "Each dog has 1 friend" } else { "Each dog has 1 to {@most} friends" }
-      </p>
+      <p class="muted">"Each dog has {friend_range(game.puzzle.max_friends())}"</p>
     </header>
     <MapDrawing/>
     <DogPage dog={notes.subject}/>
     <Checker/>
   </section>
+}
+
+table friend_range(most: Size) -> Text {
+  1    => "1 friend"
+  2    => "1 or 2 friends"
+  else => "1 to {most} friends"
 }

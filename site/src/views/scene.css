@@ -42,8 +42,8 @@ hgroup p { margin: 0; color: #d5def7; }
 
 .entry {
   position: absolute;
-  bottom: 8%;
-  left: -14%;
+  bottom: 2%;
+  left: 50%;
   padding: 0 0.45rem;
   border: 2px solid #121b3b;
   border-radius: 1rem;
@@ -51,6 +51,9 @@ hgroup p { margin: 0; color: #d5def7; }
   color: #121b3b;
   font-size: 0.8rem;
   font-weight: 700;
+  line-height: 1.25;
+  white-space: nowrap;
+  translate: -50%;
 }
 
 @media (prefers-reduced-motion: no-preference) {
@@ -69,6 +72,8 @@ button:focus-visible { outline: 3px solid #fff; box-shadow: 0 0 0 6px #121b3b; }
 @media (width < 40rem) {
   .pack, .pack.crowded { --dog-height: 6rem; gap: 0.4rem 0; padding: 0.6rem 0.25rem 0.8rem; }
   .stand { width: 25%; }
+  .entry { font-size: 0.7rem; }
+  .siren { left: 0; width: 1.7rem; height: 1.7rem; }
   .tag { font-size: 0.75rem; }
   .tag span { padding-inline: 0.45rem 0.2rem; }
 }

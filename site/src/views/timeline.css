@@ -8,9 +8,9 @@
 .ruler .now { background: var(--muted); color: #fff; font-weight: 700; }
 
 ul { margin: 0; padding: 0; list-style: none; }
-li { display: grid; grid-template-columns: var(--names) minmax(0, 1fr); height: clamp(1.5rem, 13rem / var(--beats), 2.4rem); }
+li { display: grid; grid-template-columns: var(--names) minmax(0, 1fr); height: clamp(1.38rem, 12rem / var(--beats), 2.4rem); }
 .who { display: flex; align-items: center; gap: 0.4rem; color: var(--voice); font-size: 0.87rem; font-weight: 600; }
-.who > :global(.face) { width: 1.4rem; height: 1.4rem; }
+.who > :global(.face) { width: 1.3rem; height: 1.3rem; }
 
 .track {
   align-items: center;
@@ -20,7 +20,7 @@ li { display: grid; grid-template-columns: var(--names) minmax(0, 1fr); height: 
 .track.indoors { background: repeating-linear-gradient(-45deg, var(--muted) 0 2px, transparent 0 8px); }
 .absent { display: flex; grid-column: 1 / -1; align-items: center; gap: 0.3rem; padding-inline: 0.5rem; color: var(--muted-foreground); font-size: 0.8rem; }
 
-.howl { position: relative; height: 1.3rem; border-radius: 1rem; background: color-mix(in srgb, var(--voice) 18%, var(--card)); }
+.howl { position: relative; height: 1.2rem; border-radius: 1rem; background: color-mix(in srgb, var(--voice) 18%, var(--card)); }
 .howl > svg { display: block; width: 100%; height: 100%; border-radius: inherit; }
 path { fill: none; stroke: var(--voice); stroke-width: 1.5; vector-effect: non-scaling-stroke; }
 
@@ -29,7 +29,7 @@ b {
   inset: 0 auto 0 0;
   display: grid;
   place-items: center;
-  width: 1.3rem;
+  width: 1.2rem;
   border-radius: 50%;
   background: var(--voice);
   color: #121b3b;
@@ -41,5 +41,5 @@ b.starter { background: var(--siren); color: #fff; }
 .starter > :global(svg) { width: 0.85rem; height: 0.85rem; }
 
 @media (width < 40rem) {
-  .timeline { --names: 5.2rem; padding-inline: 0.5rem; }
+  .timeline { --names: 5.5rem; padding-inline: 0.5rem; }
 }

@@ -14,16 +14,15 @@ pub view Victory() {
   task watch {
     restart on game.yard
 
+    @is_open = false
     loop {
-      @is_open = false
       await until not @is_solved
       await until @is_solved
       @is_open = true
-      await until not @is_solved
     }
   }
 
-  if @is_open {
+  if @is_open and @is_solved {
     <dialog.Dialog aria-label="Solved" on.close={@is_open = false}>
       <div class="victory">
         <div class="choir">
