@@ -1,5 +1,5 @@
 import test_tabs { css, open_tab }
-import ./playing { Silence, commentary, draw, entries, run_trial }
+import ./playing { Silence, commentary, draw, entries, run_trial, skim_trial, turn_to }
 
 with test_tabs, Speaker = Silence {}
 
@@ -47,4 +47,41 @@ test "the coach keeps step with a new player" {
   expect tab.has_text(css(".coach"), "Which one dog")
   run_trial(tab, "..S.")
   expect tab.count(css(".coach")) == 0
+}
+
+test "a yard with thresholds is played from start to finish" {
+  tab = open_tab("/?yard=it_takes_two")
+  expect tab.is_visible("Each dog has 1 or 2 friends")
+  run_trial(tab, "....S")
+  expect entries(tab)[1] == "stayed quiet"
+  run_trial(tab, "S...S")
+  expect entries(tab)[1] == "joined on beat 1"
+  draw(tab, "DA AB EB BC DC BD CD AE CE")
+  for dog in ["Biscuit", "Cinder", "Denali"] {
+    turn_to(tab, dog)
+    tab.click("{dog} needs 2")
+  }
+
+  tab.click("Check my map")
+  run_trial(tab, "...S.")
+  expect tab.is_visible("You solved It Takes Two in 3 trials.")
+  expect tab.count(css(".victory .earned")) == 3
+  expect entries(tab)
+    == ["joined on beat 1", "joined on beat 3", "joined on beat 4", "started", "joined on beat 2"]
+}
+
+test "the largest yard fits a phone" {
+  tab = open_tab("/?yard=long_night")
+  tab.resize(360, 740)
+  skim_trial(tab, "SS.S.....I")
+  expect not tab.overflows_horizontally(css("html"))
+  for part in [".pack", ".timeline", ".dog-page", ".controls"] {
+    expect not tab.overflows_horizontally(css(part))
+  }
+}
+
+test "random play never breaks the page" {
+  set_time_limit(2m)
+  tab = open_tab(each("/", "/?yard=the_gossip"))
+  tab.run_random_steps(60)
 }

@@ -1,5 +1,5 @@
-import test_tabs { BrowserTab, css, open_tab, wait }
-import ./playing { Silence, clue_lines, run_trial, set_up, turn_to, summary }
+import test_tabs { BrowserTab, css, open_blank_tab, open_tab, wait }
+import ./playing { Silence, clue_lines, draw, run_trial, set_up, turn_to, summary }
 import ./sound/speaker { Speaker }
 
 with test_tabs, Speaker = Silence {}
@@ -93,4 +93,24 @@ test "two tabs that draw on one map keep each other's work" {
   first.click("Aspen needs 2")
   expect summary(first) == "Aspen waits for Cinder and Denali."
     and summary(second) == summary(first)
+}
+
+test "a finger draws an arrow, and the next tap still opens a page" {
+  tab = open_blank_tab()
+  tab.add_touch_screen()
+  tab.visit("/")
+  tab.finger_down("Study Cinder", 20.0, 20.0)
+  tab.finger_move("Study Biscuit", 20.0, 20.0)
+  tab.finger_up()
+  expect summary(tab) == "Biscuit joins after Cinder."
+  tab.tap("Study Denali")
+  expect summary(tab).starts_with("Denali")
+}
+
+test "a confirmed map can't be drawn on" {
+  tab = open_tab("/")
+  draw(tab, "CA AB DC CD")
+  tab.click("Check my map")
+  tab.drag("Study Cinder", "Study Aspen")
+  expect has_arrow(tab, "Cinder to Aspen") and tab.count(css(".arrow")) == 4
 }
