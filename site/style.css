@@ -2,29 +2,26 @@
 
 @palette { color: #5fe0b5; gray: cool }
 
-/* It's always night here, so there's no light theme. */
 :root {
   --font-heading: "Iowan Old Style", "Palatino Linotype", Palatino, Georgia, "Liberation Serif", serif;
   --font-size: 0.9375rem;
   --radius: 10px;
-  --background: #080d20;
-  --foreground: #eef2ff;
-  --card: #111936;
-  --sidebar: #111936;
-  --secondary: #25326a;
-  --secondary-foreground: #eef2ff;
-  --accent: #2c3b7a;
-  --accent-foreground: #eef2ff;
-  --popover: #172146;
-  --muted: #1b2650;
-  --border: #27335f;
-  --muted-foreground: #a3b0d6;
-  --primary-text: #7fe9c5;
-  --selected: #25326a;
   --siren: #e0392f;
   --lamp: #ffd98a;
   --wrong: #ff958c;
   --right: #6ee7b0;
+}
+
+/* It's always night here, so the page always has the class "dark". */
+:root:has(.dark) {
+  --background: #080d20;
+  --card: #111936;
+  --popover: #172146;
+  --muted: #1b2650;
+  --secondary: #25326a;
+  --accent: #2c3b7a;
+  --border: #27335f;
+  --muted-foreground: #a3b0d6;
 }
 
 .app { max-width: 88rem; margin-inline: auto; padding: 0 1rem 1rem; }
