@@ -33,6 +33,24 @@ pub proof fn indoor_dogs_influence_nobody(
   }
 }
 
+// No howl comes from nowhere: a dog without the siren has a friend that started the beat before.
+pub proof fn every_entry_has_a_cause(
+  ears: [Ear],
+  trial: Trial,
+  chorus: Chorus,
+  dog: Dog,
+  beat: Size,
+) {
+  require obeys_rule(ears, trial, chorus)
+  require dog < ears.size and trial.roles[dog] != :siren and chorus.entries[dog] == beat
+  claim any friend in ears[dog].friends {
+    chorus.entries.get(friend) is some(some(at)) and at + 1 == beat
+  }
+
+  prove friends_heard(ears[dog], chorus.entries, beat - 2)
+    < friends_heard(ears[dog], chorus.entries, beat - 1)
+}
+
 spec fn is_outdoors(trial: Trial, dog: Dog) -> Bool {
   dog < trial.roles.size and trial.roles[dog] != :indoors
 }

@@ -38,6 +38,9 @@ pub fn Puzzle.max_friends(self) -> Size { @ears.map(ear => ear.friends.size).max
 
 // Whether the trial sets the entire yard howling.
 pub fn raises(ears: [Ear], trial: Trial) -> Bool {
+  claim result
+    == (trial.roles.size == ears.size
+      and every dog in 0..ears.size { chorus.run(ears, trial).entries[dog] is not none })
   claim never panics
   claim terminates
 
