@@ -72,6 +72,7 @@ pub fn run(ears: [Ear], trial: Trial) -> Chorus {
 
   var beat: Size = 0
   loop {
+    // The rule has been kept on every beat so far.
     invariant obeys_until(ears, trial, chorus.entries, beat)
 
     next = after_beat(ears, trial, chorus, beat)
@@ -103,8 +104,6 @@ fn after_beat(ears: [Ear], trial: Trial, chorus: Chorus, beat: Size) -> Chorus {
     }
   })
 
-  proof past_is_unchanged(ears, chorus.entries, entries, beat)
-
   // A dog that has already joined is still persuaded, since its friends keep howling.
   prove every ear in ears {
     friends_heard(ear, entries, beat - 1) <= friends_heard(ear, entries, beat)
@@ -124,22 +123,6 @@ spec fn obeys_until(ears: [Ear], trial: Trial, entries: [Size?], now: Int) -> Bo
           (entry is some(joined) and joined <= beat + 1)
             == (friends_heard(ears[dog], entries, beat) >= ears[dog].threshold)
         }
-      }
-    }
-  }
-}
-
-// A dog that joins after beat `now` makes no difference to what was heard until then.
-proof fn past_is_unchanged(ears: [Ear], before: [Size?], after: [Size?], now: Size) {
-  require before.size == after.size
-  require every dog, entry in before {
-    after[dog] == entry or (entry is none and after[dog] == some(now + 1))
-  }
-
-  claim every ear in ears {
-    every beat: Int {
-      if beat <= now {
-        friends_heard(ear, after, beat) == friends_heard(ear, before, beat)
       }
     }
   }

@@ -26,11 +26,6 @@ pub proof fn indoor_dogs_influence_nobody(
   prove every beat: Size { agree_on(first, second, beat) } by {
     agree_by_induction(ears, other_ears, trial, first, second, beat)
   }
-
-  prove every dog, entry in first.entries { entry == second.entries[dog] } by {
-    prove agree_on(first, second, entry else 0)
-      and agree_on(first, second, second.entries[dog] else 0)
-  }
 }
 
 // No howl comes from nowhere: a dog without the siren has a friend that started the beat before.
@@ -106,6 +101,4 @@ proof fn hear_alike(ear: Ear, other: Ear, trial: Trial, first: Chorus, second: C
 
   prove friends_heard(ear, first.entries, beat)
     == outdoor_friends(ear, trial).count(friend => first.has_started(friend, beat))
-  prove friends_heard(other, second.entries, beat)
-    == outdoor_friends(other, trial).count(friend => first.has_started(friend, beat))
 }

@@ -18,6 +18,7 @@ pub fn Puzzle.new(ears: [Ear]) -> Puzzle {
 
   var sirens: Size = 0
   loop {
+    // No smaller number of sirens has been enough.
     invariant every trial: Trial {
       if raises(ears, trial) { trial.starter_count() >= sirens }
     }
