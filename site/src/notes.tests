@@ -114,3 +114,32 @@ test "a confirmed map can't be drawn on" {
   tab.drag("Study Cinder", "Study Aspen")
   expect has_arrow(tab, "Cinder to Aspen") and tab.count(css(".arrow")) == 4
 }
+
+test "a threshold between one and all of the friends is shown" {
+  tab = open_tab("/")
+  draw(tab, "BA CA DA")
+  tab.click("Aspen needs 2")
+  expect summary(tab) == "Aspen joins after any 2 of Biscuit, Cinder and Denali."
+  expect tab.texts(css(".count[aria-pressed=true]")) == ["2"]
+}
+
+test "an arrow rings while the friend at its tail is howling" {
+  tab = open_tab("/")
+  draw(tab, "CA AB DC")
+  set_up(tab, "..S.")
+  tab.click("Sound the siren")
+  wait(1350ms)
+  expect tab.attribute(css(".arrow.ringing"), "data-link") == "Cinder to Aspen"
+  expect tab.texts(css(".token.howling .name")) == ["Cinder"]
+}
+
+test "a stroke that's interrupted leaves nothing behind" {
+  tab = open_blank_tab()
+  tab.add_touch_screen()
+  tab.visit("/")
+  tab.finger_down("Study Cinder", 20.0, 20.0)
+  tab.finger_move("Study Biscuit", 20.0, 20.0)
+  expect tab.count(css(".arrow.pencil")) == 1
+  tab.cancel_touch()
+  expect tab.count(css(".arrow")) == 0
+}
