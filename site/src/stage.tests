@@ -66,3 +66,12 @@ test "a trial outlasts a reload, even in the middle of its chorus" {
   tab.reload()
   expect entries(tab) == ["started", "joined on beat 1", "stayed quiet", "stayed quiet"]
 }
+
+test "the game goes on when the browser can't save" {
+  tab = open_tab("/")
+  tab.set_storage_full(true)
+  run_trial(tab, "S...")
+  run_trial(tab, ".S..")
+  expect entries(tab) == ["stayed quiet", "started", "stayed quiet", "stayed quiet"]
+  expect tab.is_visible("Trial 2 of 2")
+}

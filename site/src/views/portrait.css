@@ -20,7 +20,7 @@ svg { overflow: visible; }
 .eaves { stroke: #4e291f; stroke-width: 8; }
 .drift { stroke: #f4f7ff; stroke-width: 9; }
 .window { fill: #ffd98a; stroke: #4e291f; stroke-width: 4; }
-.ripple { stroke: var(--voice); stroke-width: 3; translate: calc(var(--ripple) * 7px) 0; }
+.ripple { stroke: var(--voice); stroke-width: 3; pointer-events: none; translate: calc(var(--ripple) * 7px) 0; }
 
 /* Each dog's place in the yard puts its fidgets out of step with the others'. */
 @media (prefers-reduced-motion: no-preference) {
