@@ -98,3 +98,27 @@ test "saved work that doesn't fit the yard is set aside" {
   run_trial(tab, "S...")
   expect entries(tab).size == 4 and tab.count(css(".earned")) == 0
 }
+
+// Only a page test runs the JavaScript that players get. A confirmed map is set aside unless it's
+// the yard's own, so this also pins what the seed gives there.
+test "work that was saved in a wild yard by an earlier release is still there" {
+  tab = open_blank_tab()
+  saved = `{"last_key": "large-7", "books": {"large-7": {"map": [`
+    + `{"friends": [3, 7, 9], "threshold": 2}, {"friends": [0, 6, 9], "threshold": 3},`
+    + `{"friends": [0, 1, 3, 6], "threshold": 4}, {"friends": [6, 8], "threshold": 2},`
+    + `{"friends": [2, 3, 7, 9], "threshold": 1}, {"friends": [0, 2, 8, 9], "threshold": 3},`
+    + `{"friends": [0, 1, 3], "threshold": 3}, {"friends": [8], "threshold": 1},`
+    + `{"friends": [0, 3, 5, 9], "threshold": 4}, {"friends": [0, 2, 3, 4], "threshold": 4}],`
+    + `"trials": [{"roles": ["indoors", "indoors", "indoors", "indoors", "listening", "indoors",`
+    + `"indoors", "listening", "siren", "listening"]}], "failed_checks": 1, "is_confirmed": true}}}`
+  tab.store(:local, "casebooks", saved)
+  tab.visit("/")
+  expect title(tab) == "Wild Yard 7"
+  expect tab.texts(css(".scoreboard li")) == [
+    "Draw the true map (done)",
+    "Make no wrong guess (missed)",
+    "Raise the yard with 3 starters",
+  ]
+  expect entries(tab).filter(entry => entry != "indoors")
+    == ["joined on beat 2", "joined on beat 1", "started", "stayed quiet"]
+}
