@@ -8,34 +8,52 @@ pub type Puzzle { pub readonly ears: List<Ear>, pub readonly solution: Trial }
   // The solution really wakes the entire yard.
   claim raises(@ears, @solution)
 
-pub fn Puzzle.new(ears: [Ear]) -> Puzzle {
-  claim result.ears == ears
-
   // No trial does it with fewer starters.
   claim every trial: Trial {
-    if raises(ears, trial) { trial.starter_count() >= result.target() }
+    if raises(@ears, trial) { trial.starter_count() >= @solution.starter_count() }
   }
+
+pub fn Puzzle.new(ears: [Ear]) -> Puzzle {
+  claim result.ears == ears
+  claim terminates
+
+  // A siren for every dog raises any yard, which is why the search ends.
+  spec everyone = Trial { roles: ears.map(_ => Role.siren) }
+  prove raises(ears, everyone)
 
   var sirens: Size = 0
   loop {
+    decreases ears.size - sirens
+
     // No smaller number of sirens has been enough.
     invariant every trial: Trial {
       if raises(ears, trial) { trial.starter_count() >= sirens }
     }
 
     if search(ears, [], sirens) is some(solution) { return Puzzle { ears, solution } }
-
-    // This ends, since a siren for every dog raises any yard.
     sirens += 1
   }
 }
 
 pub fn Puzzle.size(self) -> Size { @ears.size }
 
-pub fn Puzzle.target(self) -> Size { @solution.starter_count() }
+pub fn Puzzle.target(self) -> Size {
+  // The target can be met, and it can't be beaten.
+  claim raises(@ears, @solution) and result == @solution.starter_count()
+  claim every trial: Trial {
+    if raises(@ears, trial) { trial.starter_count() >= result }
+  }
+
+  @solution.starter_count()
+}
 
 // The player is told this, so that there's an end to the possibilities.
-pub fn Puzzle.max_friends(self) -> Size { @ears.map(ear => ear.friends.size).max() else 0 }
+pub fn Puzzle.max_friends(self) -> Size {
+  claim every ear in @ears { ear.friends.size <= result }
+  claim result == 0 or any ear in @ears { ear.friends.size == result }
+
+  @ears.map(ear => ear.friends.size).max() else 0
+}
 
 // Whether the trial sets the entire yard howling.
 pub fn raises(ears: [Ear], trial: Trial) -> Bool {
@@ -57,6 +75,8 @@ fn search(ears: [Ear], chosen: [Role], sirens: Size) -> Trial? {
       if begins_with(trial, chosen) and raises(ears, trial) { trial.starter_count() > sirens }
     }
   }
+
+  decreases ears.size - chosen.size
 
   so_far = Trial { roles: chosen }
   if so_far.starter_count() > sirens { return none }

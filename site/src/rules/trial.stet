@@ -12,7 +12,11 @@ pub Trial is Json
 // A trial in which every dog is outside, and none has the siren.
 pub fn Trial.quiet(size: Size) -> Trial { Trial { roles: List.filled(size, Role.listening) } }
 
-pub fn Trial.starter_count(self) -> Size { @roles.count(role => role == :siren) }
+pub fn Trial.starter_count(self) -> Size {
+  claim result == @roles.filter(role => role is :siren).size
+
+  @roles.count(role => role == :siren)
+}
 
 pub fn Trial.dogs_with(self, role: Role) -> List<Dog> {
   all_dogs(@roles.size).filter(dog => @roles[dog] == role)
