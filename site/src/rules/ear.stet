@@ -17,8 +17,20 @@ pub type Friends = List<Dog> where every i in 1..it.size { it[i - 1] < it[i] }
 pub data Ear { friends: Friends = [], threshold: Threshold = 1 }
 pub Ear is Json
 
+// A real dog has a friend, its friends are other dogs of the yard, and its threshold can be met.
+pub spec fn is_possible(ear: Ear, dog: Dog, size: Int) -> Bool {
+  ear.threshold <= ear.friends.size
+    and every friend in ear.friends { friend < size and friend != dog }
+}
+
+pub spec fn is_playable(ears: [Ear]) -> Bool {
+  every dog, ear in ears { is_possible(ear, dog, ears.size) }
+}
+
 // Whether this could be the ear of `dog` in a yard of `size` dogs. It may have no friends yet.
 pub fn Ear.suits(self, dog: Dog, size: Size) -> Bool {
+  claim result == (is_possible(self, dog, size) or (@friends.is_empty() and @threshold == 1))
+
   @friends.all(friend => friend < size and friend != dog) and @threshold <= max(@friends.size, 1)
 }
 

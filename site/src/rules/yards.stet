@@ -1,5 +1,5 @@
 // The yards that can be played: six along a trail, and any number of wild ones.
-import ./ear { Ear, Threshold }
+import ./ear { Ear, Threshold, is_playable }
 import ./puzzle { Puzzle }
 import ./wild { Pack }
 
@@ -55,6 +55,9 @@ pub fn Yard.pack(self) -> Pack {
 }
 
 pub fn Yard.puzzle(self) -> Puzzle {
+  // Otherwise its true map couldn't be drawn, or found by trials.
+  claim is_playable(result.ears)
+
   match self {
     :trail(stop) => Puzzle(ears_at(stop))
     :wild(pack, seed) => wild.invent(pack, seed)

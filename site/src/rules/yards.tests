@@ -4,7 +4,7 @@ import ../huskies { initial }
 import ./chorus
 
 // A map can only be drawn, and found by trials, if every dog has a threshold that it can meet.
-fn is_playable(puzzle: Puzzle) -> Bool {
+fn can_be_played(puzzle: Puzzle) -> Bool {
   for dog, ear in puzzle.ears {
     if ear.friends.is_empty() or not ear.suits(dog, puzzle.size()) { return false }
   }
@@ -14,7 +14,7 @@ fn is_playable(puzzle: Puzzle) -> Bool {
 
 test "the trail's yards are playable, and grow" {
   puzzles = Stop.all.map(stop => Yard.trail(stop).puzzle())
-  expect puzzles.all(is_playable)
+  expect puzzles.all(can_be_played)
   expect puzzles.map(it => (it.size(), it.target()))
     == [(4, 1), (5, 1), (6, 2), (7, 2), (8, 2), (10, 3)]
 }
@@ -22,7 +22,7 @@ test "the trail's yards are playable, and grow" {
 test "wild yards are playable, and suit their pack" {
   (pack, seed) = (each(Pack.small, Pack.medium, Pack.large), each(0..12))
   puzzle = Yard.wild(pack, seed * 9090).puzzle()
-  expect is_playable(puzzle) and puzzle.size() == pack.size
+  expect can_be_played(puzzle) and puzzle.size() == pack.size
   expect puzzle.target() == pack.target
   expect puzzle.ears.all(ear => ear.friends.size <= pack.max_friends)
 }
