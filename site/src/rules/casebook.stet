@@ -1,6 +1,6 @@
 // All that the player has done in one yard. This is what's saved.
 import json { Json }
-import ./clues { Clue }
+import ./clues { Clue, explains_all, fits_all }
 import ./chorus
 import ./ear { Dog, Ear, Threshold }
 import ./puzzle { Puzzle, raises }
@@ -85,6 +85,10 @@ pub fn Casebook.fewest_starters(self, puzzle: Puzzle) -> Size? {
 }
 
 pub fn Casebook.clues_about(self, dog: Dog, puzzle: Puzzle) -> List<Clue> {
+  claim every ear: Ear {
+    fits_all(ear, result) == explains_all(ear, dog, puzzle.ears, @trials)
+  }
+
   clues.sharpest(
     @trials.flat_map(trial => clues.clues_in(trial, chorus.run(puzzle.ears, trial), dog))
   )

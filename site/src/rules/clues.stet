@@ -10,6 +10,30 @@ pub fn fits(ear: Ear, clue: Clue) -> Bool {
   (ear.friends.count(friend => clue.voices.has(friend)) >= ear.threshold) == clue.did_join
 }
 
+// Whether a dog with this ear would have done just what `dog` did, on every beat of the chorus. It
+// doesn't mention clues, so that they can be held against it.
+pub spec fn explains(ear: Ear, dog: Dog, trial: Trial, chorus: Chorus) -> Bool {
+  dog < trial.roles.size
+    and dog < chorus.entries.size
+    and if trial.roles[dog] == :listening {
+      every beat: Int {
+        (chorus.entries[dog] is some(joined) and joined <= beat + 1)
+          == (friends_heard(ear, chorus.entries, beat) >= ear.threshold)
+      }
+    }
+}
+
+// The same, for all of these trials in the yard whose real ears are `ears`.
+pub spec fn explains_all(ear: Ear, dog: Dog, ears: [Ear], trials: [Trial]) -> Bool {
+  every trial in trials {
+    trial.roles.size == ears.size and explains(ear, dog, trial, chorus.run(ears, trial))
+  }
+}
+
+pub spec fn fits_all(ear: Ear, clues: [Clue]) -> Bool {
+  every clue in clues { fits(ear, clue) }
+}
+
 // A dog that joined gives two clues: what was enough, and what wasn't enough the beat before.
 pub fn clues_in(trial: Trial, chorus: Chorus, dog: Dog) -> List<Clue> {
   require dog < trial.roles.size and dog < chorus.entries.size
@@ -20,6 +44,9 @@ pub fn clues_in(trial: Trial, chorus: Chorus, dog: Dog) -> List<Clue> {
       every clue in result { fits(ears[dog], clue) }
     }
   }
+
+  // The clues tell all that the trial does: they rule out each ear that it rules out, and no other.
+  claim every ear: Ear { fits_all(ear, result) == explains(ear, dog, trial, chorus) }
 
   if trial.roles[dog] != :listening { return [] }
   entry = chorus.entries[dog] else return [clue_on(chorus, chorus.last_beat(), false)]
@@ -36,9 +63,14 @@ fn clue_on(chorus: Chorus, beat: Int, did_join: Bool) -> Clue {
 
 // Leaves out each clue that adds nothing, and puts those where the dog joined first.
 pub fn sharpest(clues: [Clue]) -> List<Clue> {
+  // No clue is made up, and those that are left out rule out nothing more.
+  claim every clue in result { clues.has(clue) }
+  claim every ear: Ear { fits_all(ear, result) == fits_all(ear, clues) }
+
   var kept = List<Clue>()
   for clue in clues {
-    if clue.voices.is_empty() or kept.any(other => implies(other, clue)) { continue }
+    is_obvious = clue.voices.is_empty() and not clue.did_join
+    if is_obvious or kept.any(other => implies(other, clue)) { continue }
     kept.retain(other => not implies(clue, other))
     kept.push(clue)
   }
@@ -48,6 +80,10 @@ pub fn sharpest(clues: [Clue]) -> List<Clue> {
 
 // A dog that joins a few would join more, and one that ignores many would ignore some of them.
 fn implies(known: Clue, other: Clue) -> Bool {
+  claim every ear: Ear {
+    if result and fits(ear, known) { fits(ear, other) }
+  }
+
   if known.did_join != other.did_join { return false }
   if known.did_join {
     is_among(known.voices, other.voices)
