@@ -1,7 +1,7 @@
 // The player's map, and what the trials say about it.
 import ./game
 import ./rules/clues { Clue }
-import ./rules/ear { Dog, Threshold, all_but }
+import ./rules/ear { Dog, Threshold }
 import ./rules/verdict { Verdict }
 import ./stage
 
@@ -26,11 +26,7 @@ pub live clues_by_dog: List<List<Clue>> =
   game.dogs.map(dog => stage.book.clues_about(dog, game.puzzle))
 
 // How many ears the subject could still have.
-pub live explanation_count = clues.explanations(
-  @clues_by_dog[@subject],
-  all_but(@subject, game.puzzle.size()),
-  game.puzzle.max_friends(),
-).size
+pub live explanation_count = stage.book.explanations_of(@subject, game.puzzle).size
 
 // Whether the map can't explain this clue. A dog with no friends drawn yet is left in peace.
 pub fn clashes(dog: Dog, clue: Clue) -> Bool {

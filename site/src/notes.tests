@@ -24,6 +24,22 @@ test "trials leave clues, and narrow down the explanations" {
   expect dots == [0, 1, 1]
 }
 
+// Biscuit waits for Aspen and Echo, and Aspen sets off Echo.
+test "explanations count thresholds, keep to the most friends, and wait for the chorus" {
+  tab = open_tab("/?yard=it_takes_two")
+  turn_to(tab, "Biscuit")
+  run_trial(tab, "S....")
+
+  // Echo alone, Echo or Cinder, Echo or Denali, and both Aspen and Echo.
+  expect tab.texts(css(".doubt")) == ["4 explanations still fit these clues."]
+  set_up(tab, "....S")
+  tab.click("Sound the siren")
+  wait(1s)
+  expect tab.texts(css(".doubt")) == ["4 explanations still fit these clues."]
+  wait(10s)
+  expect tab.texts(css(".doubt")) == ["Just one explanation fits these clues."]
+}
+
 test "a new trial's clues wait for its chorus, even if the siren is sounded twice" {
   tab = open_tab("/")
   set_up(tab, "..S.")

@@ -2,7 +2,7 @@
 import json { Json }
 import ./clues { Clue, explains_all, fits_all }
 import ./chorus
-import ./ear { Dog, Ear, Threshold }
+import ./ear { Dog, Ear, Threshold, all_but, is_playable, is_possible }
 import ./puzzle { Puzzle, raises }
 import ./trial { Trial }
 import ./verdict { Verdict }
@@ -92,6 +92,24 @@ pub fn Casebook.clues_about(self, dog: Dog, puzzle: Puzzle) -> List<Clue> {
   clues.sharpest(
     @trials.flat_map(trial => clues.clues_in(trial, chorus.run(puzzle.ears, trial), dog))
   )
+}
+
+// Every ear that the dog could still have, as far as the player can tell.
+pub fn Casebook.explanations_of(self, dog: Dog, puzzle: Puzzle) -> List<Ear> {
+  require dog < puzzle.size()
+  claim result.all_distinct(ear => ear)
+  claim every ear: Ear {
+    result.has(ear)
+      == (is_possible(ear, dog, puzzle.size())
+        and ear.friends.size <= puzzle.max_friends()
+        and explains_all(ear, dog, puzzle.ears, @trials))
+  }
+
+  // The truth is never ruled out, so a player who trusts the last explanation loses no star.
+  claim if is_playable(puzzle.ears) { result.has(puzzle.ears[dog]) }
+  claim if is_playable(puzzle.ears) and result.size == 1 { result[0] == puzzle.ears[dog] }
+
+  clues.explanations(@clues_about(dog, puzzle), all_but(dog, puzzle.size()), puzzle.max_friends())
 }
 
 // The book as it reads while this trial's chorus is still playing, so that it doesn't spoil the

@@ -96,9 +96,28 @@ fn is_among(few: [Dog], many: [Dog]) -> Bool { few.all(dog => many.has(dog)) }
 
 // Every ear with no more than `max_friends` of the `others` that fits all the clues.
 pub fn explanations(clues: [Clue], others: Friends, max_friends: Size) -> List<Ear> {
+  claim result.all_distinct(ear => ear)
+  claim every ear: Ear {
+    result.has(ear) == (is_group(ear.friends, others, max_friends) and could_be(ear, clues))
+  }
+
   var ears = List<Ear>()
-  for friends in groups_of(others, max_friends) {
-    for threshold in 1..=friends.size {
+  groups = groups_of(others, max_friends)
+  for at, friends in groups {
+    invariant ears.all_distinct(ear => ear)
+    invariant every ear: Ear {
+      ears.has(ear) == (groups[..at].has(ear.friends) and could_be(ear, clues))
+    }
+
+    prove not groups[..at].has(friends)
+    for threshold in 1..friends.size + 1 {
+      invariant ears.all_distinct(ear => ear)
+      invariant every ear: Ear {
+        is_done =
+          groups[..at].has(ear.friends) or (ear.friends == friends and ear.threshold < threshold)
+        ears.has(ear) == (is_done and could_be(ear, clues))
+      }
+
       ear = Ear { friends, threshold }
       if clues.all(clue => fits(ear, clue)) { ears.push(ear) }
     }
@@ -107,12 +126,39 @@ pub fn explanations(clues: [Clue], others: Friends, max_friends: Size) -> List<E
   ears
 }
 
+spec fn could_be(ear: Ear, clues: [Clue]) -> Bool {
+  ear.threshold <= ear.friends.size and fits_all(ear, clues)
+}
+
 // Every group of no more than `max_size` of these dogs, with the smallest groups first.
-pub fn groups_of(dogs: [Dog], max_size: Size) -> List<List<Dog>> {
+pub fn groups_of(dogs: Friends, max_size: Size) -> List<List<Dog>> {
+  claim every group: List<Dog> { result.has(group) == is_group(group, dogs, max_size) }
+  claim result.all_distinct(group => group)
+  claim every i in 1..result.size { result[i - 1].size <= result[i].size }
+
   var groups: List<List<Dog>> = [[]]
-  for dog in dogs {
+  for at, dog in dogs {
+    invariant every group: List<Dog> { groups.has(group) == is_group(group, dogs[..at], max_size) }
+    invariant groups.all_distinct(group => group)
+
+    // A group either leaves out this dog, or ends with it.
+    prove every group: List<Dog> {
+      is_group(group, dogs[..at + 1], max_size)
+        == (is_group(group, dogs[..at], max_size)
+          or (0 < group.size <= max_size
+            and group[group.size - 1] == dog
+            and is_group(group[..group.size - 1], dogs[..at], max_size)))
+    }
+
     groups.append(groups.filter(group => group.size < max_size).map(group => group + [dog]))
   }
 
   groups.sorted_by(group => group.size)
+}
+
+// A group is written in order, as friends are, so there's just one way to write it.
+pub spec fn is_group(group: [Dog], dogs: [Dog], max_size: Int) -> Bool {
+  group.size <= max_size
+    and (every dog in group { dogs.has(dog) })
+    and every i in 1..group.size { group[i - 1] < group[i] }
 }

@@ -4,9 +4,17 @@ import json { Json }
 // A dog is known by its place in the yard, counting from 0.
 pub type Dog = Size
 
-pub fn all_dogs(size: Size) -> List<Dog> { List.filled_by(size, dog => dog) }
+pub fn all_dogs(size: Size) -> List<Dog> {
+  claim every dog: Dog { result.has(dog) == (dog < size) }
 
-pub fn all_but(dog: Dog, size: Size) -> List<Dog> { all_dogs(size).filter(other => other != dog) }
+  List.filled_by(size, dog => dog)
+}
+
+pub fn all_but(dog: Dog, size: Size) -> List<Dog> {
+  claim every other: Dog { result.has(other) == (other < size and other != dog) }
+
+  all_dogs(size).filter(other => other != dog)
+}
 
 pub type Threshold = Int where it >= 1
 
