@@ -1,7 +1,8 @@
 // Judges the player's map against the real yard.
-import ./chorus
-import ./clues
+import ./chorus { friends_heard, obeys_rule }
+import ./clues { explains }
 import ./ear { Dog, Ear, all_but, all_dogs }
+import ./laws
 import ./trial { Role, Trial }
 
 pub type Verdict =
@@ -13,9 +14,47 @@ pub type Verdict =
   // The map fits all that's been heard, but is wrong about this dog in a new trial.
   | surprised(dog: Dog, trial: Trial)
 
+// Whether a yard that was built from the map would give the real yard's chorus in this trial.
+pub spec fn predicts(map: [Ear], ears: [Ear], trial: Trial) -> Bool {
+  map.size == ears.size
+    and trial.roles.size == ears.size
+    and chorus.run(map, trial) == chorus.run(ears, trial)
+}
+
+// The only kind of map that costs a star: it's complete, it fits all the trials, and it's wrong.
+pub spec fn is_wrong_guess(ears: [Ear], map: [Ear], heard: [Trial]) -> Bool {
+  map != ears
+    and (every ear in map { ear.friends.size > 0 })
+    and every trial in heard { predicts(map, ears, trial) }
+}
+
+// Whether the dog starts on another beat than the map says, or only one of the two has it start.
+pub spec fn exposes(trial: Trial, dog: Dog, ears: [Ear], map: [Ear]) -> Bool {
+  dog < ears.size
+    and map.size == ears.size
+    and trial.roles.size == ears.size
+    and chorus.run(map, trial).entries[dog] != chorus.run(ears, trial).entries[dog]
+}
+
 pub fn judge(ears: [Ear], map: [Ear], heard: [Trial]) -> Verdict {
   require map.size == ears.size
   claim (result is :correct) == (map == ears)
+  claim (result is :surprised(_, _)) == is_wrong_guess(ears, map, heard)
+
+  // What the player is told is true, and no dog is blamed that the map has right.
+  claim match result {
+    :correct => true
+    :unfinished(dog) => dog < map.size and map[dog].friends.is_empty()
+    :contradicted(dog, trial) => dog < map.size
+      and map[dog] != ears[dog]
+      and heard.has(trial)
+      and trial.roles.size == ears.size
+      and not explains(map[dog], dog, trial, chorus.run(ears, trial))
+    :surprised(dog, trial) => dog < map.size
+      and map[dog] != ears[dog]
+      and not heard.has(trial)
+      and exposes(trial, dog, ears, map)
+  }
 
   if map == ears { return :correct }
   if map.find_where(ear => ear.friends.is_empty()) is some(dog) { return :unfinished(dog) }
@@ -29,7 +68,21 @@ pub fn judge(ears: [Ear], map: [Ear], heard: [Trial]) -> Verdict {
 
 // The dogs that did something in this trial that the map can't explain, given what they heard.
 pub fn misjudged_dogs(ears: [Ear], map: [Ear], trial: Trial) -> List<Dog> {
+  require map.size == ears.size and trial.roles.size == ears.size
+  claim every dog: Dog {
+    result.has(dog)
+      == (dog < ears.size and not explains(map[dog], dog, trial, chorus.run(ears, trial)))
+  }
+
+  claim result.is_empty() == predicts(map, ears, trial)
+
   heard = chorus.run(ears, trial)
+  prove obeys_rule(map, trial, heard) == predicts(map, ears, trial) by {
+    if obeys_rule(map, trial, heard) {
+      laws.same_trial_same_chorus(map, trial, heard, chorus.run(map, trial))
+    }
+  }
+
   all_dogs(ears.size).filter(dog => {
     not clues.clues_in(trial, heard, dog).all(clue => clues.fits(map[dog], clue))
   })
@@ -38,14 +91,30 @@ pub fn misjudged_dogs(ears: [Ear], map: [Ear], trial: Trial) -> List<Dog> {
 // A trial with as few starters as possible that shows the map to be wrong about this dog. Every
 // other dog is indoors, so nothing else can be to blame.
 fn telling_trial(ears: [Ear], map: [Ear], dog: Dog) -> Trial {
+  require map.size == ears.size and dog < ears.size
+  claim exposes(result, dog, ears, map)
+
   for starters in clues.groups_of(all_but(dog, ears.size), ears.size) {
     joining = clues.Clue { voices: starters, did_join: true }
     if clues.fits(ears[dog], joining) == clues.fits(map[dog], joining) { continue }
     var trial = Trial { roles: List.filled(ears.size, Role.indoors) }
     trial.roles[dog] = :listening
     for starter in starters { trial.roles[starter] = :siren }
+    proof first_beat(ears, trial, dog, starters)
+    proof first_beat(map, trial, dog, starters)
     return trial
   }
 
   panic("some group of starters tells any two different ears apart")
+}
+
+// Only the starters can set a dog off on beat 1.
+proof fn first_beat(ears: [Ear], trial: Trial, dog: Dog, starters: [Dog]) {
+  require trial.roles.size == ears.size and dog < ears.size and trial.roles[dog] == :listening
+  require every other: Dog {
+    starters.has(other) == (other < ears.size and trial.roles[other] == :siren)
+  }
+
+  claim (chorus.run(ears, trial).entries[dog] == some(1))
+    == clues.fits(ears[dog], clues.Clue { voices: starters, did_join: true })
 }
