@@ -6,6 +6,7 @@ pub type Dog = Size
 
 pub fn all_dogs(size: Size) -> List<Dog> {
   claim every dog: Dog { result.has(dog) == (dog < size) }
+  claim result.size == size and every at, dog in result { dog == at }
 
   List.filled_by(size, dog => dog)
 }

@@ -1,8 +1,9 @@
 // Judges the player's map against the real yard.
 import ./chorus { friends_heard, obeys_rule }
 import ./clues { explains }
-import ./ear { Dog, Ear, all_but, all_dogs }
+import ./ear { Dog, Ear, all_but, all_dogs, is_possible }
 import ./laws
+import ./telling { joins, telling_group }
 import ./trial { Role, Trial }
 
 pub type Verdict =
@@ -38,6 +39,11 @@ pub spec fn exposes(trial: Trial, dog: Dog, ears: [Ear], map: [Ear]) -> Bool {
 
 pub fn judge(ears: [Ear], map: [Ear], heard: [Trial]) -> Verdict {
   require map.size == ears.size
+  require every trial in heard { trial.roles.size == ears.size }
+  require every dog, ear in ears { ear.suits(dog, ears.size) and not ear.friends.is_empty() }
+  require every dog, ear in map { ear.suits(dog, ears.size) }
+  claim never panics
+  claim terminates
   claim (result is :correct) == (map == ears)
   claim (result is :surprised(_, _)) == is_wrong_guess(ears, map, heard)
 
@@ -92,9 +98,22 @@ pub fn misjudged_dogs(ears: [Ear], map: [Ear], trial: Trial) -> List<Dog> {
 // other dog is indoors, so nothing else can be to blame.
 fn telling_trial(ears: [Ear], map: [Ear], dog: Dog) -> Trial {
   require map.size == ears.size and dog < ears.size
+  proved require is_possible(ears[dog], dog, ears.size) and is_possible(map[dog], dog, ears.size)
+  proved require map[dog] != ears[dog]
   claim exposes(result, dog, ears, map)
+  claim never panics
 
-  for starters in clues.groups_of(all_but(dog, ears.size), ears.size) {
+  others = all_but(dog, ears.size)
+  spec group = telling_group(ears[dog], map[dog])
+  prove clues.is_group(group, others, ears.size) by {
+    pigeonhole_in_range(group, other => other, 0, ears.size)
+  }
+
+  groups = clues.groups_of(others, ears.size)
+  prove groups.has(group)
+  for at, starters in groups {
+    invariant every tried in groups[..at] { joins(ears[dog], tried) == joins(map[dog], tried) }
+
     joining = clues.Clue { voices: starters, did_join: true }
     if clues.fits(ears[dog], joining) == clues.fits(map[dog], joining) { continue }
     var trial = Trial { roles: List.filled(ears.size, Role.indoors) }
