@@ -4,6 +4,7 @@ import widgets/tooltips
 import ./game
 import ./keys
 import ./sound/speaker { Speaker, WebSpeaker }
+import ./travel
 import ./views/coach { Coach }
 import ./views/controls { Controls }
 import ./views/history { History }
@@ -13,6 +14,9 @@ import ./views/scene { Scene }
 import ./views/victory { Victory }
 
 with Speaker = WebSpeaker {}
+
+// Starting over erases a casebook, even one whose map is confirmed, so the player is always asked.
+claim before travel.start_over() { dialog.confirm returned true }
 
 view Page() {
   <div class="app dark" on.keydown={keys.press(event)}>

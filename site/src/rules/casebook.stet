@@ -5,7 +5,7 @@ import ./chorus
 import ./ear { Dog, Ear, Threshold, all_but, is_playable, is_possible }
 import ./puzzle { Puzzle, raises }
 import ./trial { Trial }
-import ./verdict { Verdict }
+import ./verdict { Verdict, exposes, is_wrong_guess }
 
 pub type Casebook {
   pub readonly map: List<Ear>,
@@ -13,6 +13,22 @@ pub type Casebook {
   pub readonly failed_checks: Size = 0,
   pub readonly is_confirmed: Bool = false,
 }
+  // A confirmed map is locked.
+  claim every method {
+    if old @is_confirmed { @is_confirmed and @map == old @map }
+  }
+
+  // Nothing but a check confirms a map, or counts a wrong guess.
+  claim every method except [check] {
+    @is_confirmed == old @is_confirmed and @failed_checks == old @failed_checks
+  }
+
+  // No trial is lost, moved or written down twice.
+  claim every method {
+    @trials.size >= old @trials.size
+      and @trials[..old @trials.size] == old @trials
+      and every at in old @trials.size..@trials.size { not @trials[..at].has(@trials[at]) }
+  }
 
 pub Casebook is Json
 
@@ -30,6 +46,9 @@ pub fn Casebook.belongs_to(self, puzzle: Puzzle) -> Bool {
 
 // A trial that's run again gives the same chorus, so it's only written down once.
 pub fn Casebook.record(edit self, trial: Trial) {
+  claim @trials == if old @trials.has(trial) { old @trials } else { old @trials + [trial] }
+  claim @map == old @map
+
   if not @trials.has(trial) { @trials.push(trial) }
 }
 
@@ -47,9 +66,22 @@ pub fn Casebook.set_threshold(edit self, dog: Dog, threshold: Threshold) {
 
 // A check only counts as failed if it gives something away, by showing a new trial.
 pub fn Casebook.check(edit self, puzzle: Puzzle) -> Verdict {
-  require @map.size == puzzle.size()
+  require @belongs_to(puzzle)
   claim @map == old @map
-  claim @is_confirmed == (@map == puzzle.ears)
+  claim @is_confirmed == (@map == puzzle.ears) and @is_confirmed == (result is :correct)
+
+  // A wrong guess is counted once, and adds the trial that exposes it. Any other check is free.
+  claim (result is :surprised(_, _)) == is_wrong_guess(puzzle.ears, @map, old @trials)
+  claim if result is :surprised(dog, trial) {
+    @failed_checks == old @failed_checks + 1
+      and @trials == old @trials + [trial]
+      and exposes(trial, dog, puzzle.ears, @map)
+  } else {
+    @failed_checks == old @failed_checks and @trials == old @trials
+  }
+
+  // Nobody pays twice for the same map.
+  claim not is_wrong_guess(puzzle.ears, @map, @trials)
 
   found = verdict.judge(puzzle.ears, @map, @trials)
   @is_confirmed = found is :correct
@@ -115,5 +147,10 @@ pub fn Casebook.explanations_of(self, dog: Dog, puzzle: Puzzle) -> List<Ear> {
 // The book as it reads while this trial's chorus is still playing, so that it doesn't spoil the
 // end.
 pub fn Casebook.without(self, trial: Trial) -> Casebook {
+  claim result == Casebook { ..self, trials: result.trials }
+  claim every other: Trial {
+    result.trials.has(other) == (@trials.has(other) and other != trial)
+  }
+
   Casebook { ..self, trials: @trials.filter(other => other != trial) }
 }
