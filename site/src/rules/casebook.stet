@@ -23,6 +23,15 @@ pub type Casebook {
     @is_confirmed == old @is_confirmed and @failed_checks == old @failed_checks
   }
 
+  // A star that's been earned is never taken away.
+  claim every method {
+    every ears: List<Ear> {
+      every star: Star {
+        if deserves(old self, star, ears) { deserves(self, star, ears) }
+      }
+    }
+  }
+
   // No trial is lost, moved or written down twice.
   claim every method {
     @trials.size >= old @trials.size
@@ -95,7 +104,25 @@ pub fn Casebook.check(edit self, puzzle: Puzzle) -> Verdict {
 
 pub type Star = true_map | first_check | full_chorus
 
+// The last star is put without the target, so that it doesn't rest on that number being right.
+spec fn deserves(book: Casebook, star: Star, ears: [Ear]) -> Bool {
+  match star {
+    :true_map => book.is_confirmed
+    :first_check => book.is_confirmed and book.failed_checks == 0
+    :full_chorus => any trial in book.trials {
+      raises(ears, trial) and every other: Trial {
+        if raises(ears, other) { other.starter_count() >= trial.starter_count() }
+      }
+    }
+  }
+}
+
 pub fn Casebook.has_earned(self, star: Star, puzzle: Puzzle) -> Bool {
+  claim result == deserves(self, star, puzzle.ears)
+
+  // A wrong map never has a star, however the book was saved.
+  claim if result and star != :full_chorus and @belongs_to(puzzle) { @map == puzzle.ears }
+
   match star {
     :true_map => @is_confirmed
     :first_check => @is_confirmed and @failed_checks == 0
@@ -104,15 +131,31 @@ pub fn Casebook.has_earned(self, star: Star, puzzle: Puzzle) -> Bool {
 }
 
 pub fn Casebook.stars(self, puzzle: Puzzle) -> List<Star> {
+  claim every star: Star { result.has(star) == deserves(self, star, puzzle.ears) }
+  claim result.all_distinct(star => star)
+
   Star.all.filter(star => @has_earned(star, puzzle))
 }
 
 pub fn Casebook.is_solved(self, puzzle: Puzzle) -> Bool {
+  claim result
+    == (deserves(self, :true_map, puzzle.ears) and deserves(self, :full_chorus, puzzle.ears))
+
   @has_earned(:true_map, puzzle) and @has_earned(:full_chorus, puzzle)
 }
 
 // The fewest starters with which the player has raised the entire yard.
 pub fn Casebook.fewest_starters(self, puzzle: Puzzle) -> Size? {
+  claim every trial in @trials {
+    if raises(puzzle.ears, trial) { result is some(fewest) and fewest <= trial.starter_count() }
+  }
+
+  claim if result is some(fewest) {
+    any trial in @trials {
+      raises(puzzle.ears, trial) and trial.starter_count() == fewest
+    }
+  }
+
   @trials.filter(trial => raises(puzzle.ears, trial)).map(trial => trial.starter_count()).min()
 }
 
