@@ -10,6 +10,11 @@ data Shelf { books: Map<Text, Casebook> = Map(), last_key: Text = "" }
 Shelf is Json
 
 fn Shelf.book(self, yard: Yard, puzzle: Puzzle) -> Casebook {
+  claim result.belongs_to(puzzle)
+  claim if @books.get(yard.key()) is some(saved_book) and saved_book.belongs_to(puzzle) {
+    result == saved_book
+  }
+
   if @books.get(yard.key()) is some(book) and book.belongs_to(puzzle) { return book }
   Casebook(puzzle.size())
 }

@@ -23,6 +23,14 @@ pub type Casebook {
     @is_confirmed == old @is_confirmed and @failed_checks == old @failed_checks
   }
 
+  // A book that stopped belonging to its yard would be set aside, with all of the player's work.
+  // `check` claims this too, of the yard that it's given.
+  claim every method except [check] {
+    every puzzle: Puzzle {
+      if (old self).belongs_to(puzzle) { @belongs_to(puzzle) }
+    }
+  }
+
   // A star that's been earned is never taken away.
   claim every method {
     every ears: List<Ear> {
@@ -41,10 +49,21 @@ pub type Casebook {
 
 pub Casebook is Json
 
-pub fn Casebook.new(size: Size) -> Casebook { Casebook { map: List.filled(size, Ear {}) } }
+pub fn Casebook.new(size: Size) -> Casebook {
+  claim every puzzle: Puzzle { result.belongs_to(puzzle) == (puzzle.size() == size) }
+  claim result.trials.is_empty() and result.failed_checks == 0 and not result.is_confirmed
+
+  Casebook { map: List.filled(size, Ear {}) }
+}
 
 // What's saved may have been edited by hand, so it's held against the yard before it's used.
 pub fn Casebook.belongs_to(self, puzzle: Puzzle) -> Bool {
+  claim result
+    == (@map.size == puzzle.ears.size
+      and (every dog, ear in @map { ear.suits(dog, @map.size) })
+      and (every trial in @trials { trial.roles.size == @map.size })
+      and if @is_confirmed { @map == puzzle.ears })
+
   if @map.size != puzzle.size() or (@is_confirmed and @map != puzzle.ears) { return false }
   for dog, ear in @map {
     if not ear.suits(dog, puzzle.size()) { return false }
@@ -55,6 +74,7 @@ pub fn Casebook.belongs_to(self, puzzle: Puzzle) -> Bool {
 
 // A trial that's run again gives the same chorus, so it's only written down once.
 pub fn Casebook.record(edit self, trial: Trial) {
+  require trial.roles.size == @map.size
   claim @trials == if old @trials.has(trial) { old @trials } else { old @trials + [trial] }
   claim @map == old @map
 
@@ -62,21 +82,38 @@ pub fn Casebook.record(edit self, trial: Trial) {
 }
 
 pub fn Casebook.toggle_friend(edit self, dog: Dog, friend: Dog) {
+  require dog < @map.size and friend < @map.size
   claim if old @is_confirmed { identical(self, old self) }
+  claim changes_only(dog, old self, self)
+  claim every other: Dog {
+    is_toggled = other == friend and friend != dog and not @is_confirmed
+    @map[dog].friends.has(other) == (old @map[dog].friends.has(other) != is_toggled)
+  }
 
   if not @is_confirmed and dog != friend { @map[dog].toggle(friend) }
 }
 
 pub fn Casebook.set_threshold(edit self, dog: Dog, threshold: Threshold) {
+  require dog < @map.size
   claim if old @is_confirmed { identical(self, old self) }
+  claim changes_only(dog, old self, self) and @map[dog].friends == old @map[dog].friends
+  claim if threshold <= @map[dog].friends.size and not @is_confirmed {
+    @map[dog].threshold == threshold
+  }
 
   if not @is_confirmed and threshold <= @map[dog].friends.size { @map[dog].threshold = threshold }
+}
+
+spec fn changes_only(dog: Dog, before: Casebook, after: Casebook) -> Bool {
+  after.trials == before.trials
+    and after.map.size == before.map.size
+    and every other, ear in before.map { other == dog or after.map[other] == ear }
 }
 
 // A check only counts as failed if it gives something away, by showing a new trial.
 pub fn Casebook.check(edit self, puzzle: Puzzle) -> Verdict {
   require @belongs_to(puzzle)
-  claim @map == old @map
+  claim @belongs_to(puzzle) and @map == old @map
   claim @is_confirmed == (@map == puzzle.ears) and @is_confirmed == (result is :correct)
 
   // A wrong guess is counted once, and adds the trial that exposes it. Any other check is free.

@@ -45,6 +45,13 @@ pub fn Ear.suits(self, dog: Dog, size: Size) -> Bool {
 
 // Adds the friend, or takes it away. The threshold comes down if it could no longer be met.
 pub fn Ear.toggle(edit self, friend: Dog) {
+  claim every dog: Dog {
+    @friends.has(dog) == (old @friends.has(dog) != (dog == friend))
+  }
+
+  claim @threshold
+    == if old @threshold <= @friends.size { old @threshold } else { max(@friends.size, 1) }
+
   friends = if @friends.has(friend) {
     @friends.filter(other => other != friend)
   } else {
