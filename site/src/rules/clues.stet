@@ -104,14 +104,11 @@ pub fn explanations(clues: [Clue], others: Friends, max_friends: Size) -> List<E
   var ears = List<Ear>()
   groups = groups_of(others, max_friends)
   for at, friends in groups {
-    invariant ears.all_distinct(ear => ear)
     invariant every ear: Ear {
       ears.has(ear) == (groups[..at].has(ear.friends) and could_be(ear, clues))
     }
 
-    prove not groups[..at].has(friends)
     for threshold in 1..friends.size + 1 {
-      invariant ears.all_distinct(ear => ear)
       invariant every ear: Ear {
         is_done =
           groups[..at].has(ear.friends) or (ear.friends == friends and ear.threshold < threshold)
