@@ -17,11 +17,20 @@ pub fn Chorus.voices_on(self, beat: Int) -> List<Dog> {
 }
 
 pub fn Chorus.joining_on(self, beat: Int) -> List<Dog> {
+  claim every dog: Dog {
+    result.has(dog) == (dog < @entries.size and @entries[dog] is some(at) and at == beat)
+  }
+
   @voices_on(beat).filter(dog => not @has_started(dog, beat - 1))
 }
 
 // The chorus as someone knows it who has only listened as far as this beat.
 pub fn Chorus.until(self, beat: Int) -> Chorus {
+  claim result.entries.size == @entries.size
+  claim every dog, entry in @entries {
+    result.entries[dog] == if entry is some(at) and at > beat { none } else { entry }
+  }
+
   Chorus {
     entries: @entries.map(entry => if entry is some(at) and at <= beat { entry } else { none }),
   }
@@ -31,7 +40,12 @@ pub fn Chorus.voice_count(self) -> Size { @entries.count(entry => entry is not n
 
 pub fn Chorus.is_full(self) -> Bool { @entries.all(entry => entry is not none) }
 
-pub fn Chorus.last_beat(self) -> Size { @entries.filter_map(entry => entry).max() else 0 }
+pub fn Chorus.last_beat(self) -> Size {
+  claim every entry in @entries { (entry else 0) <= result }
+  claim result == 0 or @entries.has(some(result))
+
+  @entries.filter_map(entry => entry).max() else 0
+}
 
 // Whether enough of the ear's friends have started by this beat.
 pub fn Chorus.persuades(self, ear: Ear, beat: Int) -> Bool {
