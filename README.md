@@ -4,10 +4,11 @@ A deduction game about sled dogs, in a web page that synthesizes its own sound. 
 
 It's written in Stet, whose pages are experimental. It has only been tried in Chromium.
 
-    stet run --watch    # serves it at http://127.0.0.1:8080, and needs Node 22.15 or later
-    stet test           # runs the tests, some of them in Chromium
-    stet prove          # proves the claims
-    stet release        # writes the site to site/dist
+    stet run --watch      # serves it at http://127.0.0.1:8080, and needs Node 22.15 or later
+    stet test             # runs the tests, some of them in Chromium
+    stet test --scripts   # also measures the sound, which needs Python 3.8 or later
+    stet prove            # proves the claims
+    stet release          # writes the site to site/dist
 
 ## How to play
 
@@ -25,32 +26,67 @@ The brief left these open, so they were decided here.
 - The starters howl on beat 0, whatever their thresholds, and a dog that has started keeps howling.
 - Trials are free, and may have any number of starters. One that's repeated is logged once.
 - A yard has three stars: for the true map, for reaching it with no wrong guess, and for meeting the target. The first and the last together solve the yard.
-- A check is a wrong guess only if the map is complete, fits all your trials and is still wrong. You're then shown a trial that catches it out. A map that's confirmed is locked.
+- A check is a wrong guess only if the map is complete, fits all your trials and is still wrong. You're then shown a trial that catches it out. A map that's confirmed is locked, until you start the yard over.
+- A yard never changes, since links and saved work know it only by its name. A new yard needs a new name.
 
-**These are proved,** for every yard and every trial:
+## What's proved
+
+These hold for every yard and every trial.
+
+**The chorus**
 
 - A listening dog joins on the beat after its threshold is met, and at no other time. Starters begin on beat 0, indoor dogs never howl, and every chorus comes to an end.
 - No howl comes from nowhere. A dog without the siren has a friend that started on the beat before it.
 - Indoor dogs influence nobody. Make or break any friendships with them, and the chorus is the same.
 - The same trial always gives the same chorus, since only one chorus obeys the rule.
-- The target is the size of a set of starters that really wakes the entire yard, and no smaller set does. That the search for it ends is only tested.
-- Each clue that's taken from a trial is true of the real dog. Choosing which clues to show, and counting the explanations that are left, are only tested.
-- A check confirms a map exactly when it's the true one, and the two ways of editing a map leave a confirmed one alone.
 
-**These are only tested:**
+**The yards**
 
-- All that the page shows and does, including the timeline, dragging, the stars, saving, and two tabs at once.
-- That a wrong guess gets a trial which exposes it. That's tried for every pair of ways that a dog in a yard of six could listen.
-- That the six yards, and a sample of the wild ones, give each dog a threshold that it can meet.
-- Which sounds are asked for, in what order, and that the synthesizer runs without an error. No test judges how it sounds.
+- The target is the size of a set of starters that really wakes the entire yard, and no smaller set does. The search for it ends.
+- In the six yards and every wild one, each dog has a friend among the other dogs, and a threshold that it can meet. The most friends that you're told of is right.
+- A wild yard has its pack's size and target. That a seed ever finds such a yard is only tested.
+
+**Clues**
+
+- A dog's clues rule out just the ways of listening that your trials do, even once those that add nothing have been left out.
+- The explanations that are counted are all the ways of listening that fit your trials and the most friends that a dog has, once each. The true one is always among them, so when just one is left, it's the truth.
+
+**Checking the map**
+
+- A check confirms a map exactly when it's the true one.
+- It counts a wrong guess exactly when the map is complete, predicts every trial that you've run, and is wrong. It then logs a trial that you haven't run, in which the dog that it names does something else than your map says. Checking that map again is free.
+- Any other check counts nothing and logs nothing. A dog that it names really has no friends on your map, or really defies your map in the old trial that it shows.
+- Some trial tells any two ways of listening apart, so the judging always reaches a verdict.
+
+**The casebook and its stars**
+
+- The map's two stars need a confirmed map, and one of them needs no wrong guess as well. The third is earned exactly when one of your trials raised the yard and no trial could with fewer starters.
+- A trial that's recorded is in the book afterward. Drawing a friendship or setting a threshold does so for that dog, and leaves the others alone.
+- No method of `Casebook` changes a confirmed map, takes a star away, loses or reorders a trial, logs one twice, or makes the book unfit for its yard. Only a check confirms a map or counts a wrong guess. These claims are on the type, so a method that's added later has to keep them.
+- The page starts a yard over only after you've said yes.
+
+**Where the proofs stop**
+
+- They're about the rules' answers. That the page passes the right yard, dog and trial, and shows and saves what comes back, is only tested.
+- The lock doesn't cover code that replaces a whole casebook, as starting over does, or a function in casebook.stet that isn't a method. package.stet lets only shelf and travel make a new casebook.
+- Saved work is tested as it's read, and set aside unless it fits the yard, so a wrong map can't pass as confirmed. Someone who edits it by hand can still add trials or erase wrong guesses.
+- That a dog, a trial or a book belongs to the yard that it's used with is checked on every call.
+
+## What's only tested
+
+- All that the page shows and does, including the timeline, dragging, saving, and two tabs at once.
+- That no clue is shown which another implies, and their order.
+- That yards don't change. The six are pinned friend by friend, and so are 43 seeds of each pack. One page test opens saved work in a wild yard, on the JavaScript that players get.
+- Which sounds are asked for, and in what order.
+- The sound itself, which test/sound.py records from the built page and measures. Each dog is heard on its own note, from its beat to the end. Ten at once don't clip, and a chorus that ends or is cut short dies away and leaves no oscillator running. No test judges whether it's pleasant.
 
 ## The code
 
-It's all in site/src.
+It's all in site/src, apart from the sound's script in test/.
 
 | Where | What |
 |-|-|
-| rules/ | The game, with no vars or views. Begin with chorus.stet. yards.stet has spoilers |
+| rules/ | The game, with no vars or views. Begin with chorus.stet. laws.stet and telling.stet are only proofs, and yards.stet has spoilers |
 | game, stage, notes, travel, shelf, keys | The open yard, the trial that's playing, the map, moving between yards, saving and shortcuts |
 | sound/ | The voices, and the Web Audio synthesizer, behind a port that tests can listen to |
 | views/ | What's drawn, with a style sheet beside each file that needs one |

@@ -141,7 +141,7 @@ pub fn Casebook.check(edit self, puzzle: Puzzle) -> Verdict {
 
 pub type Star = true_map | first_check | full_chorus
 
-// The last star is put without the target, so that it doesn't rest on that number being right.
+// This doesn't mention the target, so the last star doesn't rest on that number being right.
 spec fn deserves(book: Casebook, star: Star, ears: [Ear]) -> Bool {
   match star {
     :true_map => book.is_confirmed
@@ -157,7 +157,7 @@ spec fn deserves(book: Casebook, star: Star, ears: [Ear]) -> Bool {
 pub fn Casebook.has_earned(self, star: Star, puzzle: Puzzle) -> Bool {
   claim result == deserves(self, star, puzzle.ears)
 
-  // A wrong map never has a star, however the book was saved.
+  // Neither of the map's stars goes to a wrong map, however the book was saved.
   claim if result and star != :full_chorus and @belongs_to(puzzle) { @map == puzzle.ears }
 
   match star {
