@@ -78,7 +78,7 @@ These hold for every yard and every trial.
 - That no clue is shown which another implies, and their order.
 - That yards don't change. The six are pinned friend by friend, and so are 43 seeds of each pack. One page test opens saved work in a wild yard, on the JavaScript that players get.
 - Which sounds are asked for, and in what order.
-- The sound itself, which test/sound.py records from the built page and measures. Each dog is heard on its own note, from its beat to the end. Ten at once don't clip, and a chorus that ends or is cut short dies away and leaves no oscillator running. No test judges whether it's pleasant.
+- The sound itself, which test/sound.py records from the built page and measures. Each dog is heard on its own note, and in a sample chorus each voice lasts from its beat to the end. Ten at once don't clip, and a chorus that ends or is cut short dies away and leaves no oscillator running. No test judges whether it's pleasant.
 
 ## The code
 
