@@ -1,4 +1,5 @@
 // The player's map. An arrow carries a howl from a friend to the dog that listens to it.
+import page
 import ../game
 import ../huskies { husky, name }
 import ../notes
@@ -8,7 +9,16 @@ import ./portrait { Face }
 import ./ring { Point }
 
 // An arrow that's being drawn. It has no tip until the pointer has left the dog it started on.
-data Stroke { from: Dog, pointer: Int, tip: Point? = none }
+data Stroke { from: Dog, press: PointerEvent, tip: Point? = none }
+
+// A press that moves by fewer pixels than this is a tap. A browser may give a finger's tap to a dog
+// that it only came near, so being off that dog isn't enough to make it a stroke.
+const tap_slop = 8.0
+
+fn Stroke.is_home(self, event: PointerEvent) -> Bool {
+  moved = (event.client_x - @press.client_x).hypot(event.client_y - @press.client_y)
+  moved < tap_slop or dog_under(event) == @from
+}
 
 pub view MapDrawing() {
   var stroke: Stroke? = none
@@ -19,24 +29,24 @@ pub view MapDrawing() {
   fn begin(dog: Dog, event: PointerEvent) {
     @has_dragged = false
     if event.button == 0 and not game.book.is_confirmed {
-      @stroke = Stroke { from: dog, pointer: event.id }
+      @stroke = Stroke { from: dog, press: event }
     }
   }
 
   fn follow(event: PointerEvent) {
     current = @stroke else return
-    if event.id != current.pointer { return }
-    is_home = ring.dog_at(point_of(event), game.puzzle.size()) == current.from
+    if event.id != current.press.id { return }
+    is_home = current.is_home(event)
     @stroke = Stroke { ..current, tip: if is_home { none } else { point_of(event) } }
     if not is_home { @has_dragged = true }
   }
 
   fn finish(event: PointerEvent) {
     current = @stroke else return
-    if event.id != current.pointer { return }
+    if event.id != current.press.id { return }
     @stroke = none
-    listener = ring.dog_at(point_of(event), game.puzzle.size()) else return
-    if listener != current.from { notes.toggle_friend(listener, current.from) }
+    listener = dog_under(event) else return
+    if not current.is_home(event) { notes.toggle_friend(listener, current.from) }
   }
 
   <div
@@ -69,6 +79,20 @@ pub view MapDrawing() {
 
 fn point_of(event: PointerEvent) -> Point {
   Point { x: event.x * ring.width / event.width, y: event.y * ring.height / event.height }
+}
+
+// A dog's name and threshold don't shrink with the map, and on a phone they reach into the next
+// dog's part of the ring. So they're measured as they're drawn.
+fn dog_under(event: PointerEvent) -> Dog? {
+  for dog in game.dogs {
+    for part in [".name", ".needs"] {
+      box = page.rect(".token[data-dog='{dog}'] {part}") else panic("every dog is on the map")
+      (x, y) = (event.client_x - box.x, event.client_y - box.y)
+      if 0.0 <= x <= box.width and 0.0 <= y <= box.height { return dog }
+    }
+  }
+
+  ring.dog_at(point_of(event), game.puzzle.size())
 }
 
 fn place(dog: Dog) -> Point { ring.place(dog, game.puzzle.size()) }
@@ -108,6 +132,7 @@ view Token(dog: Dog, on.grab: PointerEvent, ...button) {
     style.--voice={husky(dog).color}
     style.left="{place(dog).x * 100.0 / ring.width}%"
     style.top="{place(dog).y * 100.0 / ring.height}%"
+    data-dog={dog}
     aria-label="Study {name(dog)}"
     aria-description={if @is_contradicted { "Your map doesn't fit this dog's clues." }}
     aria-pressed={dog == notes.subject}
