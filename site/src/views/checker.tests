@@ -71,3 +71,14 @@ test "a forecast comes from the player's map, and not from the real yard" {
   set_up(tab, "..S.")
   expect commentary(tab) == "Siren for Cinder. Your map expects 2 to howl."
 }
+
+test "the notebook doesn't say that the target is met until the chorus has played" {
+  tab = open_tab("/")
+  draw(tab, "CA AB DC CD")
+  tab.click("Check my map")
+  set_up(tab, "..S.")
+  tab.click("Sound the siren")
+  expect verdict_of(tab) == "Your map is true! Now use it to raise the whole yard with 1 starter."
+  wait(10s)
+  expect verdict_of(tab) == "Your map is true, and you've met the target."
+}
