@@ -1,7 +1,7 @@
 // In the first yard, Cinder sets off Aspen and Denali, Aspen sets off Biscuit, and Denali sets off
 // Cinder.
-import test_tabs { css, open_tab, wait }
-import ./playing { Silence, commentary, entries, run_trial, set_up }
+import test_tabs { BrowserTab, css, open_tab, wait }
+import ./playing { Silence, commentary, draw, entries, run_trial, set_up }
 import ./sound/speaker { Speaker }
 
 with test_tabs, Speaker = Silence {}
@@ -74,4 +74,39 @@ test "the game goes on when the browser can't save" {
   run_trial(tab, ".S..")
   expect entries(tab) == ["stayed quiet", "started", "stayed quiet", "stayed quiet"]
   expect tab.is_visible("Trial 2 of 2")
+}
+
+// All that the page says about the player's progress, including in the list of yards.
+fn progress(tab: BrowserTab) -> List<Text> {
+  var said = tab.texts(css(".coach, .scoreboard, [aria-label=Notebook], .victory"))
+  if tab.is_visible(css(".victory")) { return said }
+  tab.press_in("Yards", "enter")
+  said.push(tab.attribute("First Snow", "aria-description") else panic("it has a description"))
+  tab.press_in("Close", "enter")
+  said
+}
+
+type Mapping = blank | drawn | confirmed
+
+test "whatever the trial, nothing is made of it until its chorus is over" {
+  (mapping, letters) = (
+    each(Mapping.blank, Mapping.drawn, Mapping.confirmed),
+    each("S...", ".S..", "..S.", "...S", "S.S.", "I.S.", "SSSS"),
+  )
+  tab = open_tab("/")
+  if mapping != :blank { draw(tab, "CA DB DC CD") }
+  if mapping == :confirmed {
+    draw(tab, "DB AB")
+    tab.click("Check my map")
+  }
+
+  set_up(tab, letters)
+  before = progress(tab)
+  tab.click("Sound the siren")
+  while tab.is_visible("Skip") {
+    expect progress(tab) == before
+    wait(beat_length)
+  }
+
+  expect progress(tab) != before
 }
