@@ -30,7 +30,7 @@ pub live explanation_count = stage.book.explanations_of(@subject, game.puzzle).s
 
 // Whether the map can't explain this clue. A dog with no friends drawn yet is left in peace.
 pub fn clashes(dog: Dog, clue: Clue) -> Bool {
-  drawn = game.book.map[dog]
+  drawn = stage.book.map[dog]
   not drawn.friends.is_empty() and not clues.fits(drawn, clue)
 }
 

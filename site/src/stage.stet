@@ -1,8 +1,12 @@
 // Setting up a trial, and playing its chorus beat by beat.
 import ./game
+import ./rules/casebook { Casebook }
 import ./rules/chorus { Chorus }
 import ./rules/ear { Dog }
+import ./rules/puzzle { Puzzle }
 import ./rules/trial { Role, Trial }
+import ./rules/yards { Yard }
+import ./shelf
 import ./sound/volume
 
 pub const beat_length = 900ms
@@ -12,13 +16,16 @@ const wind_up = -1
 
 pub var setup = Trial.quiet(game.puzzle.size())
 
+// The trials that the timeline can show, including one that's still playing.
+pub live trials = game.book.trials
+
 // The trial on the timeline. Until one is played, that's the last in the casebook.
 var chosen: Trial? = none
 
-pub live shown: Trial? = if @chosen is some(trial) and game.book.trials.has(trial) {
+pub live shown: Trial? = if @chosen is some(trial) and @trials.has(trial) {
   trial
 } else {
-  game.book.trials.last()
+  @trials.last()
 }
 
 // This counts the times that a trial has been put on the timeline, for views that follow along.
@@ -37,6 +44,11 @@ pub live heard: Chorus? = @shown.map(trial => {
 // A new trial is saved as it starts, but the page draws nothing from it until it has played.
 var unheard: Trial? = none
 pub live book = if @unheard is some(trial) { game.book.without(trial) } else { game.book }
+
+// The same, for a yard that may not be the open one.
+pub fn book_for(yard: Yard, puzzle: Puzzle) -> Casebook {
+  if yard == game.yard { @book } else { shelf.book(yard, puzzle) }
+}
 
 pub fn is_howling(dog: Dog) -> Bool {
   @is_playing and @heard is some(so_far) and so_far.entries[dog] is not none

@@ -1,7 +1,8 @@
 // In the first yard, Cinder sets off Aspen and Denali, Aspen sets off Biscuit, and Denali sets off
 // Cinder.
 import test_tabs { BrowserTab, css, open_tab, wait }
-import ./playing { Silence, commentary, draw, entries, run_trial, set_up }
+import ./huskies { name }
+import ./playing { Silence, commentary, draw, entries, run_trial, set_up, turn_to }
 import ./sound/speaker { Speaker }
 
 with test_tabs, Speaker = Silence {}
@@ -100,6 +101,8 @@ test "whatever the trial, nothing is made of it until its chorus is over" {
     tab.click("Check my map")
   }
 
+  // A dog that's listening gets a clue, so there's always something to give away.
+  turn_to(tab, name(letters.bytes.find('.') else 0))
   set_up(tab, letters)
   before = progress(tab)
   tab.click("Sound the siren")

@@ -4,10 +4,11 @@ import ../game
 import ../huskies { name }
 import ../notes
 import ../rules/verdict { Verdict }
+import ../stage
 
 pub view Checker() {
-  <footer class="checker" class.confirmed={game.book.is_confirmed} tabindex="-1">
-    if not game.book.is_confirmed {
+  <footer class="checker" class.confirmed={stage.book.is_confirmed} tabindex="-1">
+    if not stage.book.is_confirmed {
       <button class="primary" on.click={notes.check_map()}>
         <Icon name={icons.paw_print}/>"Check my map"
       </button>
@@ -17,14 +18,14 @@ pub view Checker() {
 }
 
 fn message() -> Text {
-  if game.book.is_confirmed { return confirmation() }
+  if stage.book.is_confirmed { return confirmation() }
   if notes.objection is some(found) { return explain(found) }
-  if game.book.failed_checks > 0 { return "Check again when you're ready." }
+  if stage.book.failed_checks > 0 { return "Check again when you're ready." }
   "Be sure first: a wrong guess costs a star."
 }
 
 fn confirmation() -> Text {
-  if game.book.is_solved(game.puzzle) { return "Your map is true, and you've met the target." }
+  if stage.book.is_solved(game.puzzle) { return "Your map is true, and you've met the target." }
   starters = game.puzzle.target().with_noun("starter", "starters")
   "Your map is true! Now use it to raise the whole yard with {starters}."
 }

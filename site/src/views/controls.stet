@@ -41,8 +41,8 @@ fn plan(trial: Trial) -> Text {
   starters = "Siren for {names(trial.dogs_with(:siren))}."
   indoors = trial.dogs_with(:indoors)
   setup = if indoors.is_empty() { starters } else { "{starters} Indoors: {names(indoors)}." }
-  if game.book.map.any(ear => ear.friends.is_empty()) { return setup }
-  "{setup} Your map expects {chorus.run(game.book.map, trial).voice_count()} to howl."
+  if stage.book.map.any(ear => ear.friends.is_empty()) { return setup }
+  "{setup} Your map expects {chorus.run(stage.book.map, trial).voice_count()} to howl."
 }
 
 fn beat_by_beat(heard: Chorus, beat: Int) -> Text {

@@ -6,11 +6,12 @@ import ../huskies { husky, initial, name, names }
 import ../notes
 import ../rules/clues { Clue }
 import ../rules/ear { Dog, Ear, all_but }
+import ../stage
 import ./portrait { Face }
 
 pub view DogPage(dog: Dog) {
   live others = all_but(dog, game.puzzle.size())
-  live drawn = game.book.map[dog]
+  live drawn = stage.book.map[dog]
 
   <section class="dog-page" aria-label="Notes on {name(dog)}" style.--columns={@others.size}>
     <h3><b style.color={husky(dog).color}>{name(dog)}</b>" {summary(@drawn)}"</h3>
@@ -41,7 +42,7 @@ fn summary(ear: Ear) -> Text {
 }
 
 fn doubt(dog: Dog) -> Text {
-  if game.book.is_confirmed { return "The dogs have confirmed your map." }
+  if stage.book.is_confirmed { return "The dogs have confirmed your map." }
   if notes.clues_by_dog[dog].is_empty() {
     return "No clues yet. Leave {name(dog)} outside while others howl."
   }
@@ -57,7 +58,7 @@ view Friend(dog: Dog, friend: Dog, is_drawn: Bool) {
     aria-label="{name(dog)} listens to {name(friend)}"
     aria-pressed={is_drawn}
     data-tip={name(friend)}
-    disabled={game.book.is_confirmed}
+    disabled={stage.book.is_confirmed}
     on.click={notes.toggle_friend(dog, friend)}
   >
     <Face dog={friend}/>
@@ -74,7 +75,7 @@ view Thresholds(dog: Dog, drawn: Ear) {
           class="plain count"
           aria-label="{name(dog)} needs {count}"
           aria-pressed={count == drawn.threshold and count <= drawn.friends.size}
-          disabled={count > drawn.friends.size or game.book.is_confirmed}
+          disabled={count > drawn.friends.size or stage.book.is_confirmed}
           on.click={notes.set_threshold(dog, count)}
         >
           "{count}"

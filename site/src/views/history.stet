@@ -1,7 +1,6 @@
 // The panel under the yard, with one trial's timeline or the list of them all.
 import icons { Icon }
 import widgets/tabs
-import ../game
 import ../stage
 import ./logbook { Logbook }
 import ./timeline { Timeline }
@@ -33,7 +32,7 @@ pub view History() {
       </tabs.Tabs>
       if @sheet == :timeline
           and stage.shown is some(trial)
-          and game.book.trials.find(trial) is some(position) {
+          and stage.trials.find(trial) is some(position) {
         <Pager position={position}/>
       }
     </header>
@@ -47,23 +46,21 @@ pub view History() {
 }
 
 view Pager(position: Size) {
-  live trials = game.book.trials
-
   <div class="pager">
     <button
       class="ghost icon small"
       aria-label="Earlier trial"
       disabled={position == 0}
-      on.click={stage.show(@trials[position - 1])}
+      on.click={stage.show(stage.trials[position - 1])}
     >
       <Icon name={icons.chevron_left}/>
     </button>
-    <span>"Trial {position + 1} of {@trials.size}"</span>
+    <span>"Trial {position + 1} of {stage.trials.size}"</span>
     <button
       class="ghost icon small"
       aria-label="Later trial"
-      disabled={position + 1 == @trials.size}
-      on.click={stage.show(@trials[position + 1])}
+      disabled={position + 1 == stage.trials.size}
+      on.click={stage.show(stage.trials[position + 1])}
     >
       <Icon name={icons.chevron_right}/>
     </button>

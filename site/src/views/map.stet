@@ -28,7 +28,7 @@ pub view MapDrawing() {
 
   fn begin(dog: Dog, event: PointerEvent) {
     @has_dragged = false
-    if event.button == 0 and not game.book.is_confirmed {
+    if event.button == 0 and not stage.book.is_confirmed {
       @stroke = Stroke { from: dog, press: event }
     }
   }
@@ -51,20 +51,20 @@ pub view MapDrawing() {
 
   <div
     class="map"
-    class.confirmed={game.book.is_confirmed}
+    class.confirmed={stage.book.is_confirmed}
     on.pointermove={follow(event)}
     on.pointerup={finish(event)}
     on.pointercancel={@stroke = none}
   >
     <svg viewBox="0 0 {ring.width} {ring.height}" aria-hidden="true">
-      for dog, drawn in game.book.map key dog {
+      for dog, drawn in stage.book.map key dog {
         for friend in drawn.friends { <Friendship friend={friend} listener={dog}/> }
       }
       if @stroke is some(current) and current.tip is some(tip) {
         <Arrow from={current.from} to={tip} class="arrow pencil"/>
       }
     </svg>
-    if @stroke is none and game.book.map.all(drawn => drawn.friends.is_empty()) {
+    if @stroke is none and stage.book.map.all(drawn => drawn.friends.is_empty()) {
       <p class="prompt">"Drag from a dog to one that it sets off."</p>
     }
     for dog in game.dogs {
@@ -118,7 +118,7 @@ view Arrow(from: Dog, to: Point, ...g) {
 }
 
 view Token(dog: Dog, on.grab: PointerEvent, ...button) {
-  live drawn = game.book.map[dog]
+  live drawn = stage.book.map[dog]
   live is_contradicted = notes.is_contradicted(dog)
 
   // With a handler for moves as well, the button follows the pointer beyond its own edge.

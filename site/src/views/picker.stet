@@ -6,6 +6,7 @@ import ../rules/casebook { Star }
 import ../rules/wild { Pack }
 import ../rules/yards { Stop, Yard }
 import ../shelf
+import ../stage
 import ../travel
 import ./goals { StarMark }
 import ./portrait { Face }
@@ -88,7 +89,7 @@ action start_over() {
 view StopCard(stop: Stop, on.choose) {
   live yard = Yard.trail(stop)
   live puzzle = @yard.puzzle()
-  live stars = shelf.book(@yard, @puzzle).stars(@puzzle)
+  live stars = stage.book_for(@yard, @puzzle).stars(@puzzle)
 
   <button
     class="plain stop"

@@ -30,7 +30,7 @@ pub view Victory() {
         </div>
         <h2>"You know who starts the howling"</h2>
         <p>
-          "You solved {game.yard.title()} in {game.book.trials.size.with_noun("trial", "trials")}."
+          "You solved {game.yard.title()} in {stage.book.trials.size.with_noun("trial", "trials")}."
         </p>
         <Goals/>
         <div class="row">
