@@ -1,5 +1,7 @@
 import test_tabs { BrowserTab, css, open_tab, wait }
-import ../playing { Silence, commentary, draw, entries, run_trial, set_up, summary }
+import ../playing {
+  Silence, commentary, draw, entries, run_trial, set_up, skim_trial, summary, turn_to,
+}
 import ../sound/speaker { Speaker }
 
 with test_tabs, Speaker = Silence {}
@@ -81,4 +83,21 @@ test "the notebook doesn't say that the target is met until the chorus has playe
   expect verdict_of(tab) == "Your map is true! Now use it to raise the whole yard with 1 starter."
   wait(10s)
   expect verdict_of(tab) == "Your map is true, and you've met the target."
+}
+
+test "a map with too many friends for the yard is sent back for free" {
+  tab = open_tab("/")
+  for letters in [".ISI", "S.II", "II.S", "IIS."] { skim_trial(tab, letters) }
+  for dog in ["Aspen", "Biscuit", "Cinder", "Denali"] {
+    turn_to(tab, dog)
+    expect tab.texts(css(".doubt")) == ["Just one explanation fits these clues."]
+  }
+
+  // No trial has had Biscuit listening to Denali.
+  draw(tab, "CA DC CD AB DB")
+  tab.click("Check my map")
+  expect goals(tab)[1] == "Make no wrong guess"
+  expect verdict_of(tab)
+    == "No dog here has more than 1 friend, and you've given Biscuit 2. That check was free."
+  expect tab.texts(css(".doubt")) == ["That's too many friends. No dog here has more than 1."]
 }
