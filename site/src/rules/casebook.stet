@@ -126,6 +126,9 @@ pub fn Casebook.check(edit self, puzzle: Puzzle) -> Verdict {
     @failed_checks == old @failed_checks and @trials == old @trials
   }
 
+  // A star is only lost over a dog whose page still shows more than one explanation.
+  claim if result is :surprised(dog, _) { (old self).explanations_of(dog, puzzle).size > 1 }
+
   // Nobody pays twice for the same map.
   claim not is_wrong_guess(puzzle.ears, @map, @trials)
 
