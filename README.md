@@ -26,7 +26,7 @@ The brief left these open, so they were decided here.
 - The starters howl on beat 0, whatever their thresholds, and a dog that has started keeps howling.
 - Trials are free, and may have any number of starters. One that's repeated is logged once.
 - A yard has three stars: for the true map, for reaching it with no wrong guess, and for meeting the target. The first and the last together solve the yard.
-- A check is a wrong guess only if the map is complete, fits all your trials and is still wrong. You're then shown a trial that catches it out. A map that's confirmed is locked, until you start the yard over.
+- A check is a wrong guess only if the map is complete, fits all your trials, gives no dog more friends than you were told, and is still wrong. You're then shown a trial that catches it out. A map that's confirmed is locked, until you start the yard over.
 - A yard never changes, since links and saved work know it only by its name. A new yard needs a new name.
 
 ## What's proved
@@ -54,8 +54,9 @@ These hold for every yard and every trial.
 **Checking the map**
 
 - A check confirms a map exactly when it's the true one.
-- It counts a wrong guess exactly when the map is complete, predicts every trial that you've run, and is wrong. It then logs a trial that you haven't run, in which the dog that it names does something else than your map says. Checking that map again is free.
-- Any other check counts nothing and logs nothing. A dog that it names really has no friends on your map, or really defies your map in the old trial that it shows.
+- It counts a wrong guess exactly when the map is complete, predicts every trial that you've run, keeps to the most friends that a dog has, and is wrong. It then logs a trial that you haven't run, in which the dog that it names does something else than your map says. Checking that map again is free.
+- A wrong guess always names a dog that still had more than one explanation, of which your map was one.
+- Any other check counts nothing and logs nothing. A dog that it names really has no friends on your map, really has too many, or really defies your map in the old trial that it shows.
 - Some trial tells any two ways of listening apart, so the judging always reaches a verdict.
 
 **The casebook and its stars**

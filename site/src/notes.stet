@@ -13,7 +13,7 @@ var last_verdict: Verdict? = none
 
 pub live objection: Verdict? = match @last_verdict else :correct {
   :correct => none
-  :unfinished(_) => @last_verdict
+  :unfinished(_) | :overdrawn(_) => @last_verdict
   :contradicted(_, trial) | :surprised(_, trial) => if stage.shown == trial {
     @last_verdict
   } else {
@@ -61,7 +61,7 @@ pub fn check_map() {
   @last_verdict = found
   match found {
     :correct => stage.cheer()
-    :unfinished(dog) => @subject = dog
+    :unfinished(dog) | :overdrawn(dog) => @subject = dog
     :contradicted(dog, trial) => {
       @subject = dog
       stage.show(trial)

@@ -127,7 +127,11 @@ pub fn Casebook.check(edit self, puzzle: Puzzle) -> Verdict {
   }
 
   // A star is only lost over a dog whose page still shows more than one explanation.
-  claim if result is :surprised(dog, _) { (old self).explanations_of(dog, puzzle).size > 1 }
+  claim if result is :surprised(dog, _) {
+    if (old self).explanations_of(dog, puzzle) returns left {
+      left.has(@map[dog]) and left.size > 1
+    }
+  }
 
   // Nobody pays twice for the same map.
   claim not is_wrong_guess(puzzle.ears, @map, @trials)

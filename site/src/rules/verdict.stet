@@ -1,6 +1,6 @@
 // Judges the player's map against the real yard.
 import ./chorus { friends_heard, obeys_rule }
-import ./clues { explains }
+import ./clues { explains, explains_all }
 import ./ear { Dog, Ear, all_but, all_dogs, is_possible }
 import ./laws
 import ./telling { joins, telling_group }
@@ -12,6 +12,8 @@ pub type Verdict =
   | unfinished(dog: Dog)
   // The map is wrong about this dog in a trial that's already been heard.
   | contradicted(dog: Dog, trial: Trial)
+  // The map gives this dog more friends than any dog in the yard has, which the player is told.
+  | overdrawn(dog: Dog)
   // The map fits all that's been heard, but is wrong about this dog in a new trial.
   | surprised(dog: Dog, trial: Trial)
 
@@ -22,10 +24,13 @@ pub spec fn predicts(map: [Ear], ears: [Ear], trial: Trial) -> Bool {
     and chorus.run(map, trial) == chorus.run(ears, trial)
 }
 
-// The only kind of map that costs a star: it's complete, it fits all the trials, and it's wrong.
+// The only kind of map that costs a star: it's complete, it fits all the trials and the most
+// friends that a dog has, and it's wrong.
 pub spec fn is_wrong_guess(ears: [Ear], map: [Ear], heard: [Trial]) -> Bool {
   map != ears
-    and (every ear in map { ear.friends.size > 0 })
+    and (every drawn in map {
+      any ear in ears { 0 < drawn.friends.size <= ear.friends.size }
+    })
     and every trial in heard { predicts(map, ears, trial) }
 }
 
@@ -56,8 +61,11 @@ pub fn judge(ears: [Ear], map: [Ear], heard: [Trial]) -> Verdict {
       and heard.has(trial)
       and trial.roles.size == ears.size
       and not explains(map[dog], dog, trial, chorus.run(ears, trial))
+    :overdrawn(dog) => dog < map.size
+      and every ear in ears { ear.friends.size < map[dog].friends.size }
     :surprised(dog, trial) => dog < map.size
       and map[dog] != ears[dog]
+      and explains_all(map[dog], dog, ears, heard)
       and not heard.has(trial)
       and exposes(trial, dog, ears, map)
   }
@@ -66,6 +74,10 @@ pub fn judge(ears: [Ear], map: [Ear], heard: [Trial]) -> Verdict {
   if map.find_where(ear => ear.friends.is_empty()) is some(dog) { return :unfinished(dog) }
   for trial in heard {
     if misjudged_dogs(ears, map, trial).first() is some(dog) { return :contradicted(dog, trial) }
+  }
+
+  if map.find_where(drawn => ears.all(ear => ear.friends.size < drawn.friends.size)) is some(dog) {
+    return :overdrawn(dog)
   }
 
   dog = all_dogs(ears.size).first_where(dog => map[dog] != ears[dog]) else panic("the maps differ")

@@ -22,6 +22,11 @@ test "a wrong map that fits the trials is shown a new one" {
   expect judge(relay, lacks_a_friend, [trial_of("S...")]) == :surprised(2, trial_of("IS.I"))
 }
 
+test "a dog with more friends than any real one is sent back, and one with as many isn't" {
+  expect judge(relay, relay_with(0, Ear { friends: [1, 2, 3] }), []) == :overdrawn(0)
+  expect judge(relay, relay_with(0, Ear { friends: [2, 3] }), []) is :surprised(0, _)
+}
+
 // So every yard can be worked out by trials alone.
 test "in a yard of six, a trial tells any two different ears apart" {
   possible = clues.explanations([], [1, 2, 3, 4, 5], 5)

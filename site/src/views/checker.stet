@@ -36,6 +36,11 @@ fn explain(found: Verdict) -> Text {
     :unfinished(dog) => "Every dog has a friend, and {name(dog)} has none yet. That check was free."
     :contradicted(dog, _) =>
       "The trial on the timeline shows that you have {name(dog)} wrong. That check was free."
+    :overdrawn(dog) => {
+      most = game.puzzle.max_friends().with_noun("friend", "friends")
+      drawn = stage.book.map[dog].friends.size
+      "No dog here has more than {most}, and you've given {name(dog)} {drawn}. That check was free."
+    }
     :surprised(dog, _) => "Not quite. Here's a trial in which {name(dog)} defies your map."
   }
 }

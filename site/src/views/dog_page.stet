@@ -27,7 +27,9 @@ pub view DogPage(dog: Dog) {
         <ClueLine dog={dog} clue={clue} others={@others} drawn={@drawn}/>
       }
     </ul>
-    <p class="doubt" class.settled={notes.explanation_count == 1}>{doubt(dog)}</p>
+    <p class="doubt" class.settled={notes.explanation_count == 1 and not is_overdrawn(dog)}>
+      {doubt(dog)}
+    </p>
   </section>
 }
 
@@ -41,8 +43,14 @@ fn summary(ear: Ear) -> Text {
   }
 }
 
+fn is_overdrawn(dog: Dog) -> Bool { stage.book.map[dog].friends.size > game.puzzle.max_friends() }
+
 fn doubt(dog: Dog) -> Text {
   if stage.book.is_confirmed { return "The dogs have confirmed your map." }
+  if is_overdrawn(dog) {
+    return "That's too many friends. No dog here has more than {game.puzzle.max_friends()}."
+  }
+
   if notes.clues_by_dog[dog].is_empty() {
     return "No clues yet. Leave {name(dog)} outside while others howl."
   }

@@ -35,8 +35,8 @@ pub view Help(on.close) {
       </li>
       <li>
         <b>"Check your map. "</b>
-        "If it fits your trials but is still wrong, that's a wrong guess. It costs a star, and "
-        "you're shown a trial that catches it out."
+        "If it fits all that you know but is still wrong, that's a wrong guess. It costs a star, "
+        "and you're shown a trial that catches it out."
       </li>
       <li>
         <b>"Raise the yard. "</b>
