@@ -101,3 +101,18 @@ test "a map with too many friends for the yard is sent back for free" {
     == "No dog here has more than 1 friend, and you've given Biscuit 2. That check was free."
   expect tab.texts(css(".doubt")) == ["That's too many friends. No dog here has more than 1."]
 }
+
+test "a double click on a wrong guess doesn't call it free, or cut its trial short" {
+  tab = open_tab("/")
+  draw(tab, "CA DB DC CD")
+  tab.double_click("Check my map")
+  expect verdict_of(tab) == "Not quite. Here's a trial in which Biscuit defies your map."
+  expect tab.is_visible("Skip")
+}
+
+test "a verdict lapses when another tab changes the map" {
+  (first, second) = (open_tab("/"), open_tab("/"))
+  first.click("Check my map")
+  draw(second, "CA")
+  expect verdict_of(first) == "Be sure first: a wrong guess costs a star."
+}
