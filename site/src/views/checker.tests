@@ -1,4 +1,5 @@
 import test_tabs { BrowserTab, css, open_tab, wait }
+import ../huskies { initial }
 import ../playing {
   Silence, commentary, draw, entries, run_trial, set_up, skim_trial, summary, turn_to,
 }
@@ -115,4 +116,30 @@ test "a verdict lapses when another tab changes the map" {
   first.click("Check my map")
   draw(second, "CA")
   expect verdict_of(first) == "Be sure first: a wrong guess costs a star."
+}
+
+type Pup = Int where 0 <= it < 4
+type Move = check | toggle(dog: Pup, friend: Pup, is_in_other_tab: Bool)
+type Moves = List<Move> where it.size <= 8
+
+// Every map here is wrong, since Cinder's page is left alone.
+test "a verdict stands for just as long as the map that it's about" (moves: Moves) {
+  (tab, other) = (open_tab("/"), open_tab("/"))
+  draw(tab, "CA AB AC CD")
+  var standing: Text? = none
+  for move in [Move.check] + moves {
+    match move {
+      :check => {
+        tab.press_in("Check my map", "enter")
+        expect tab.count(css(".objection")) == 1
+          and verdict_of(tab) == (standing else verdict_of(tab))
+        standing = verdict_of(tab)
+      }
+      :toggle(dog, friend, is_in_other_tab) => if dog != friend and dog != 2 {
+        draw(if is_in_other_tab { other } else { tab }, initial(friend) + initial(dog))
+        expect tab.count(css(".objection")) == 0
+        standing = none
+      }
+    }
+  }
 }
