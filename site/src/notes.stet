@@ -11,6 +11,13 @@ pub var subject: Dog = 0
 // What the last check found wrong. It lapses once the map is changed, or its trial isn't shown.
 var last_verdict: Verdict? = none
 
+// The map may be changed in another tab too.
+task withdraw_verdict {
+  restart on stage.book.map
+
+  @last_verdict = none
+}
+
 pub live objection: Verdict? = match @last_verdict else :correct {
   :correct => none
   :unfinished(_) | :overdrawn(_) => @last_verdict
@@ -46,15 +53,19 @@ pub fn study(dog: Dog) { @subject = dog }
 pub fn toggle_friend(dog: Dog, friend: Dog) {
   game.write(book => book.toggle_friend(dog, friend))
   @subject = dog
-  @last_verdict = none
 }
 
 pub fn set_threshold(dog: Dog, threshold: Threshold) {
   game.write(book => book.set_threshold(dog, threshold))
-  @last_verdict = none
 }
 
 pub fn check_map() {
+  // A second press would find the new trial in the book, and call the wrong guess a free check.
+  if @objection is some(:surprised(dog, _)) {
+    @subject = dog
+    return
+  }
+
   stage.skip()
   puzzle = game.puzzle
   found = game.write(book => book.check(puzzle))
