@@ -70,6 +70,13 @@ test "a wild yard's address gives a friend the same chorus" {
   expect entries(tab) == entries(friend)
 }
 
+test "a wild yard that's come back to has its own address too" {
+  choose(open_tab("/"), "New pack of 6")
+  tab = open_tab("/")
+  expect title(tab).starts_with("Wild Yard")
+  expect title(open_tab(tab.address(), browser: "friend")) == title(tab)
+}
+
 test "the page opens at the last yard, unless a link names another" {
   choose(open_tab("/"), "Two Sleds")
   expect title(open_tab("/")) == "Two Sleds"
