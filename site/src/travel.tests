@@ -77,6 +77,28 @@ test "a wild yard that's come back to has its own address too" {
   expect title(open_tab(tab.address(), browser: "friend")) == title(tab)
 }
 
+type Way = new_pack | trail_stop | reload | front_page | wild_link | broken_link
+type Ways = List<Way> where it.size <= 5
+
+test "however a wild yard was reached, its address gives a friend the same one" (ways: Ways) {
+  (tab, friend) = (open_tab("/"), open_blank_tab(browser: "friend"))
+  for way in ways {
+    match way {
+      :new_pack => choose(tab, "New pack of 6")
+      :trail_stop => choose(tab, "Two Sleds")
+      :reload => tab.reload()
+      :front_page => tab.visit("/")
+      :wild_link => tab.visit("/?yard=small-7")
+      :broken_link => tab.visit("/?yard=small-")
+    }
+
+    if title(tab).starts_with("Wild Yard") {
+      friend.visit(tab.address())
+      expect friend.texts(css(".scene hgroup")) == tab.texts(css(".scene hgroup"))
+    }
+  }
+}
+
 test "the page opens at the last yard, unless a link names another" {
   choose(open_tab("/"), "Two Sleds")
   expect title(open_tab("/")) == "Two Sleds"
