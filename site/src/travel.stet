@@ -11,9 +11,16 @@ pub fn go_to(yard: Yard) {
   game.open(yard)
   stage.reset()
   notes.reset()
+  show_address()
+}
 
-  // The address names the yard, so that it can be sent to a friend.
-  router.replace("?yard={yard.key()}")
+// The address names the yard, so that it can be sent to a friend.
+fn show_address() { router.replace("?yard={game.yard.key()}") }
+
+// The page may open at the last yard, with no link to it. On the trail the address is left alone,
+// so that a bookmark of it goes on leading to wherever the player has got to.
+task name_wild_yard {
+  if game.yard is :wild(_, _) { show_address() }
 }
 
 pub fn go_wild(pack: Pack) { go_to(:wild(pack, Random.below(yards.seed_count))) }
