@@ -99,6 +99,17 @@ test "however a wild yard was reached, its address gives a friend the same one" 
   }
 }
 
+test "work in a wild yard can still be found after many more" {
+  tab = open_tab("/")
+  for seed in 1..=9 {
+    tab.visit("/?yard=small-{seed}")
+    draw(tab, "BA")
+  }
+
+  choose(tab, "Wild Yard 1")
+  expect title(tab) == "Wild Yard 1" and summary(tab) == "Aspen joins after Biscuit."
+}
+
 test "the page opens at the last yard, unless a link names another" {
   choose(open_tab("/"), "Two Sleds")
   expect title(open_tab("/")) == "Two Sleds"
