@@ -19,16 +19,14 @@ fn Shelf.book(self, yard: Yard, puzzle: Puzzle) -> Casebook {
   Casebook(puzzle.size())
 }
 
-// The last few wild yards in which the player has done something, with the newest first.
+// The wild yards in which the player has done something, with the one that was begun last first.
 fn Shelf.wild_yards(self) -> List<Yard> {
   // A wild yard can't be found in any other way, so one that's left out is as good as erased.
   claim every key, _ in @books {
     if yards.from_key(key) is some(yard) and yard is :wild(_, _) { result.has(yard) }
   }
 
-  found =
-    @books.keys().filter_map(key => yards.from_key(key)).filter(it => it is :wild(_, _)).reversed()
-  found[..min(found.size, 8)]
+  @books.keys().filter_map(key => yards.from_key(key)).filter(it => it is :wild(_, _)).reversed()
 }
 
 live saved = storage.slot("casebooks", Shelf {})
