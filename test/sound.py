@@ -201,6 +201,14 @@ class Sound(unittest.TestCase):
                 self.assertGreater(tab.tape("peak", 4, 4.3), AUDIBLE)
                 self.assertEqual(self.notes_heard(tab, 5.5, 5.9), "")
 
+    def test_muting_stops_the_siren(self):
+        with Tab() as tab:
+            tab.press("b", 3)
+            tab.press("s", 0.1)
+            tab.press("m", 2)
+            tab.tape("finish")
+            self.assertLess(tab.tape("level", 600, 1100, 3.5, 3.8), AUDIBLE)
+
     def test_a_muted_page_makes_no_sound_at_all(self):
         with Tab() as tab:
             tab.press("mbs", 2)
