@@ -201,6 +201,18 @@ class Sound(unittest.TestCase):
                 self.assertGreater(tab.tape("peak", 4, 4.3), AUDIBLE)
                 self.assertEqual(self.notes_heard(tab, 5.5, 5.9), "")
 
+    def test_whenever_a_chorus_is_cut_short_it_fades_at_once(self):
+        # From the siren's first rise to the last dog's entry. Mute and Skip take turns.
+        for turn, moment in enumerate([0.1, 0.2, 0.4, 0.6, 0.95, 1.2, 1.85, 2.2]):
+            with self.subTest(moment), Tab() as tab:
+                tab.press("b", 3)
+                tab.press("s", moment)
+                tab.press([["m", "Escape"][turn % 2]], 1)
+                tab.tape("finish")
+                cut = 3 + moment
+                before = tab.tape("peak", cut - 0.1, cut + 0.1)
+                self.assertLess(tab.tape("peak", cut + 0.5, cut + 1), before / 2)
+
     def test_muting_stops_the_siren(self):
         with Tab() as tab:
             tab.press("b", 3)
