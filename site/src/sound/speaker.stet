@@ -1,7 +1,7 @@
 // The page's way to the loudspeaker. It's a port, so that a test can listen in.
 import browser
 import ../rules/ear { Dog }
-import ./synth { Howl, Synth }
+import ./synth { Howl, Siren, Synth }
 import ./voices { voice }
 
 pub type Sound =
@@ -26,6 +26,7 @@ pub WebSpeaker is Speaker {
 // A browser allows sound only after a click or a key press, so this is made for the first sound.
 var output: (AudioContext, Synth)? = none
 var howls = List<Howl>()
+var sirens = List<Siren>()
 
 fn synthesize(sound: Sound) {
   if @output is none and sound != :hush and window.supports("AudioContext") {
@@ -36,11 +37,14 @@ fn synthesize(sound: Sound) {
   (context, synth) = @output else return
   if context.state != :running { wake(context) }
   match sound {
-    :siren => synth.siren()
+    :siren => @sirens.push(synth.siren())
     :drum => synth.drum()
     :howl(dog) => @howls.push(synth.howl(voice(dog), pan(dog)))
     :yip(dog) => synth.release(synth.howl(voice(dog), pan(dog)), 0.16, 0.2)
-    :hush => while @howls.pop() is some(howl) { synth.release(howl, 0.0, 0.8) }
+    :hush => {
+      while @howls.pop() is some(howl) { synth.release(howl, 0.0, 0.8) }
+      while @sirens.pop() is some(siren) { synth.cut_off(siren) }
+    }
   }
 }
 

@@ -108,8 +108,10 @@ fn Synth.breath(self) -> GainNode {
   breath
 }
 
+pub type Siren { volume: GainNode }
+
 // One rise and fall of a hand-cranked siren, whose two rotors are a minor third apart.
-pub fn Synth.siren(self) {
+pub fn Synth.siren(self) -> Siren {
   now = @context.current_time
   volume = GainNode(@context, gain: 0)
   volume.gain.set_target_at_time(0.055, now, 0.12)
@@ -123,6 +125,12 @@ pub fn Synth.siren(self) {
     rotor.start()
     rotor.stop(now + 2.0)
   }
+
+  Siren { volume }
+}
+
+pub fn Synth.cut_off(self, siren: Siren) {
+  siren.volume.gain.set_target_at_time(0, @context.current_time, 0.05)
 }
 
 // A soft drum, by which to count the beats.
