@@ -8,7 +8,6 @@ limits site
   only site/src/shelf, site/src/travel may use site/src/rules/casebook.Casebook.new
 
   // A saved book has the trial that's still playing. The rest of the page reads stage's books.
-  only site/src/stage may use site/src/game.book
-  only site/src/game, site/src/stage may use site/src/shelf.book
+  only site/src/stage may use site/src/shelf.book
 
 ui site/

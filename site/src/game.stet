@@ -1,4 +1,4 @@
-// The yard that's open, and the player's casebook for it.
+// The yard that's open, and the way to write in its casebook.
 import router
 import ./rules/casebook { Casebook }
 import ./rules/ear { all_dogs }
@@ -8,7 +8,6 @@ import ./shelf
 pub var yard = first_yard()
 pub live puzzle = @yard.puzzle()
 pub live dogs = all_dogs(@puzzle.size())
-pub live book = shelf.book(@yard, @puzzle)
 
 // A link decides where the page opens, and otherwise the player carries on where they were.
 fn first_yard() -> Yard {

@@ -16,8 +16,10 @@ const wind_up = -1
 
 pub var setup = Trial.quiet(game.puzzle.size())
 
+live saved_book = shelf.book(game.yard, game.puzzle)
+
 // The trials that the timeline can show, including one that's still playing.
-pub live trials = game.book.trials
+pub live trials = @saved_book.trials
 
 // The trial on the timeline. Until one is played, that's the last in the casebook.
 var chosen: Trial? = none
@@ -43,7 +45,7 @@ pub live heard: Chorus? = @shown.map(trial => {
 
 // A new trial is saved as it starts, but the page draws nothing from it until it has played.
 var unheard: Trial? = none
-pub live book = if @unheard is some(trial) { game.book.without(trial) } else { game.book }
+pub live book = if @unheard is some(trial) { @saved_book.without(trial) } else { @saved_book }
 
 // The same, for a yard that may not be the open one.
 pub fn book_for(yard: Yard, puzzle: Puzzle) -> Casebook {
