@@ -4,8 +4,8 @@ stet 56 sha384:658c0ceddce032c2ec93ad0d6c2df790ca35b82e3f3ce2910de0543e517042ed5
 limits site
   may connect to self
 
-  // A new casebook could replace one whose map is locked. The shelf makes a yard's first one.
-  only site/src/shelf, site/src/travel may use site/src/rules/casebook.Casebook.new
+  // A new casebook could replace one whose map is locked. The shelf makes them all.
+  only site/src/shelf may use site/src/rules/casebook.Casebook.new
 
   // A saved book has the trial that's still playing. The rest of the page reads stage's books.
   only site/src/stage may use site/src/shelf.book

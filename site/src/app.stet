@@ -3,8 +3,8 @@ import widgets/dialog
 import widgets/tooltips
 import ./game
 import ./keys
+import ./shelf
 import ./sound/speaker { Speaker, WebSpeaker }
-import ./travel
 import ./views/coach { Coach }
 import ./views/controls { Controls }
 import ./views/history { History }
@@ -16,7 +16,7 @@ import ./views/victory { Victory }
 with Speaker = WebSpeaker {}
 
 // Starting over erases a casebook, even one whose map is confirmed, so the player is always asked.
-claim before travel.start_over() { dialog.confirm returned true }
+claim before shelf.erase(_, _) { dialog.confirm returned true }
 
 view Page() {
   <div class="app dark" on.keydown={keys.press(event)}>

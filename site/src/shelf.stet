@@ -19,6 +19,16 @@ fn Shelf.book(self, yard: Yard, puzzle: Puzzle) -> Casebook {
   Casebook(puzzle.size())
 }
 
+// Every move is saved here, so none can undo the player's work, however its book was made.
+fn Shelf.file(edit self, yard: Yard, puzzle: Puzzle, take changed: Casebook) {
+  require changed.belongs_to(puzzle) and changed.follows(@book(yard, puzzle))
+  claim @books.get(yard.key()) == old changed
+  claim every key, other in old @books { key == yard.key() or @books.get(key) == other }
+
+  @books[yard.key()] = changed
+  @last_key = yard.key()
+}
+
 // The wild yards in which the player has done something, with the one that was begun last first.
 fn Shelf.wild_yards(self) -> List<Yard> {
   // A wild yard can't be found in any other way, so one that's left out is as good as erased.
@@ -43,8 +53,11 @@ pub fn change<R: Owned>(yard: Yard, puzzle: Puzzle, make_change: pure fn(edit Ca
   @saved.change(shelf => {
     var changed = shelf.book(yard, puzzle)
     outcome = make_change(edit changed)
-    shelf.books[yard.key()] = changed
-    shelf.last_key = yard.key()
+    shelf.file(yard, puzzle, changed)
     outcome
   })
+}
+
+pub fn erase(yard: Yard, size: Size) {
+  @saved.change(shelf => shelf.books[yard.key()] = Casebook(size))
 }

@@ -2,9 +2,9 @@
 import router
 import ./game
 import ./notes
-import ./rules/casebook { Casebook }
 import ./rules/wild { Pack }
 import ./rules/yards { Yard }
+import ./shelf
 import ./stage
 
 pub fn go_to(yard: Yard) {
@@ -26,7 +26,6 @@ task name_wild_yard {
 pub fn go_wild(pack: Pack) { go_to(:wild(pack, Random.below(yards.seed_count))) }
 
 pub fn start_over() {
-  size = game.puzzle.size()
-  game.write(book => book = Casebook(size))
+  shelf.erase(game.yard, game.puzzle.size())
   go_to(game.yard)
 }

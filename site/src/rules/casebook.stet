@@ -47,6 +47,9 @@ pub type Casebook {
       and every at in old @trials.size..@trials.size { not @trials[..at].has(@trials[at]) }
   }
 
+  // So the shelf never refuses a book that a method has changed.
+  claim every method { @follows(old self) }
+
 pub Casebook is Json
 
 pub fn Casebook.new(size: Size) -> Casebook {
@@ -70,6 +73,27 @@ pub fn Casebook.belongs_to(self, puzzle: Puzzle) -> Bool {
   }
 
   @trials.all(trial => trial.roles.size == puzzle.size())
+}
+
+// Whether this book may take the place of an earlier one, without undoing any of it.
+pub fn Casebook.follows(self, earlier: Casebook) -> Bool {
+  claim if result {
+    (every trial in earlier.trials { @trials.has(trial) })
+      and @failed_checks >= earlier.failed_checks
+      and (not earlier.is_confirmed or @map == earlier.map)
+      and every ears: List<Ear> {
+        every star: Star {
+          if deserves(earlier, star, ears) { deserves(self, star, ears) }
+        }
+      }
+  }
+
+  if @trials.size < earlier.trials.size or @trials[..earlier.trials.size] != earlier.trials {
+    return false
+  }
+
+  if not earlier.is_confirmed { return @failed_checks >= earlier.failed_checks }
+  @is_confirmed and @map == earlier.map and @failed_checks == earlier.failed_checks
 }
 
 // A trial that's run again gives the same chorus, so it's only written down once.

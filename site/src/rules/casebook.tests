@@ -54,6 +54,15 @@ test "a book from another yard, or a forged one, doesn't belong" {
   expect not Casebook { map: List.filled(4, Ear { friends: [9] }) }.belongs_to(puzzle)
 }
 
+test "a book follows an earlier one only if it undoes none of it" {
+  earlier = Casebook { map: relay, trials: [trial_of("S...")], failed_checks: 1 }
+  confirmed = Casebook { ..earlier, is_confirmed: true }
+  expect confirmed.follows(earlier) and not earlier.follows(confirmed)
+  expect not earlier.without(trial_of("S...")).follows(earlier)
+  expect not Casebook { ..earlier, failed_checks: 0 }.follows(earlier)
+  expect not Casebook { ..confirmed, map: Casebook(4).map }.follows(confirmed)
+}
+
 type RelayDog = Int where 0 <= it < 4
 type Step = toggle(RelayDog, RelayDog) | threshold(RelayDog, RelayDog) | start(RelayDog) | check
 
