@@ -114,6 +114,10 @@ pub fn Casebook.toggle_friend(edit self, dog: Dog, friend: Dog) {
     @map[dog].friends.has(other) == (old @map[dog].friends.has(other) != is_toggled)
   }
 
+  // The threshold stays, unless it can no longer be met.
+  claim @map[dog].threshold == min(old @map[dog].threshold, max(@map[dog].friends.size, 1))
+    or identical(self, old self)
+
   if not @is_confirmed and dog != friend { @map[dog].toggle(friend) }
 }
 
@@ -139,6 +143,9 @@ pub fn Casebook.check(edit self, puzzle: Puzzle) -> Verdict {
   require @belongs_to(puzzle)
   claim @belongs_to(puzzle) and @map == old @map
   claim @is_confirmed == (@map == puzzle.ears) and @is_confirmed == (result is :correct)
+
+  // So all that `judge` claims of a verdict is true of the one that the player is given.
+  claim result == verdict.judge(puzzle.ears, @map, old @trials)
 
   // A wrong guess is counted once, and adds the trial that exposes it. Any other check is free.
   claim (result is :surprised(_, _)) == is_wrong_guess(puzzle.ears, @map, old @trials)
