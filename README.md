@@ -10,13 +10,19 @@ It's written in Stet, whose pages are experimental. It has only been tried in Ch
     stet prove            # proves the claims
     stet release          # writes the site to site/dist
 
+## Open questions for the owner
+
+- **Should damaged saved work be rescued?** A casebook that doesn't fit its yard is ignored, and the next move there overwrites it. If one can't be read at all, every yard starts empty with no message, and the old text is kept under the storage key `casebooks.unread`. It takes an edit by hand, or a release that changes a yard, to cause either. The alternative is to keep each book under its own key, and to tell the player.
+- **Is the browser's ordinary storage safe enough?** A browser that's killed can lose the last minute of moves, and two tabs that save within milliseconds can lose one. `storage.records` would mend the first and confine the second to one yard, but everyone's saved work would have to be moved.
+- **Should there be an Undo?** Erasing an arrow lowers a threshold that can no longer be met, and drawing it again doesn't raise it. So a stray stroke can take two steps to put right.
+
 ## How to play
 
 1. **Listen.** Pick dogs to start, take others indoors with their house buttons, and sound the siren. The timeline shows each entry, and the logbook keeps every trial.
 2. **Draw.** On your map, drag from a friend to the dog that it sets off, or use the buttons on that dog's page. Say how many friends it needs. Its page lines up its clues, and marks any that your map can't explain.
 3. **Check your map,** and **raise the yard** with the target number of starters, in either order.
 
-There are six yards of 4 to 10 dogs, and wild ones that are made up from a seed and can be shared by their address. Your work is saved in the browser. The game can be played with the sound off, or by keyboard alone.
+There are six yards of 4 to 10 dogs, and wild ones that are made up from a seed and can be shared by their address. Your work is saved in the browser, and the list of yards leads back to every wild one that you've begun. The game can be played with the sound off, or by keyboard alone.
 
 ## Its rules
 
@@ -44,7 +50,7 @@ These hold for every yard and every trial.
 
 - The target is the size of a set of starters that really wakes the entire yard, and no smaller set does. The search for it ends.
 - In the six yards and every wild one, each dog has a friend among the other dogs, and a threshold that it can meet. The most friends that you're told of is right.
-- A wild yard has its pack's size and target. That a seed ever finds such a yard is only tested.
+- A wild yard has its pack's size and target. That a seed ever finds such a yard is only tested, though all 100,000 seeds of each pack have been run once.
 
 **Clues**
 
@@ -62,20 +68,21 @@ These hold for every yard and every trial.
 **The casebook and its stars**
 
 - The map's two stars need a confirmed map, and one of them needs no wrong guess as well. The third is earned exactly when one of your trials raised the yard and no trial could with fewer starters.
-- A trial that's recorded is in the book afterward. Drawing a friendship or setting a threshold does so for that dog, and leaves the others alone.
-- No method of `Casebook` changes a confirmed map, takes a star away, loses or reorders a trial, logs one twice, or makes the book unfit for its yard. Only a check confirms a map or counts a wrong guess. These claims are on the type, so a method that's added later has to keep them.
-- The page starts a yard over only after you've said yes.
+- A trial that's recorded is in the book afterward. Drawing a friendship or setting a threshold does so for that dog, and leaves the others alone. Drawing only changes a threshold that can no longer be met.
+- No method that edits a `Casebook` changes a confirmed map, takes a star away, loses or reorders a trial, logs one twice, or makes the book unfit for its yard. Only a check confirms a map or counts a wrong guess. These claims are on the type, so a method that's added later has to keep them.
+- The page starts a yard over only after you've said yes. Saving a move leaves every other yard's book alone, and every wild yard that has a book is listed.
 
 **Where the proofs stop**
 
 - They're about the rules' answers. That the page passes the right yard, dog and trial, and shows and saves what comes back, is only tested.
-- The lock doesn't cover code that replaces a whole casebook, as starting over does, or a function in casebook.stet that isn't a method. package.stet lets only shelf and travel make a new casebook.
-- Saved work is tested as it's read, and set aside unless it fits the yard, so a wrong map can't pass as confirmed. Someone who edits it by hand can still add trials or erase wrong guesses.
+- Code could replace a whole casebook without calling its methods. So it's checked on every move that the new book loses no trial, star or confirmed map, and no count of wrong guesses. Only shelf.stet can save a book without that check, as it does to start a yard over.
+- Saved work is tested as it's read, and ignored unless it fits the yard, so a wrong map can't pass as confirmed. Someone who edits it by hand can still add trials or erase wrong guesses.
 - That a dog, a trial or a book belongs to the yard that it's used with is checked on every call.
 
 ## What's only tested
 
 - All that the page shows and does, including the timeline, dragging, saving, and two tabs at once.
+- That nothing gives away a chorus that's still playing. package.stet lets only the stage read a saved book.
 - That no clue is shown which another implies, and their order.
 - That yards don't change. The six are pinned friend by friend, and so are 43 seeds of each pack. One page test opens saved work in a wild yard, on the JavaScript that players get.
 - Which sounds are asked for, and in what order.
@@ -92,4 +99,4 @@ It's all in site/src, apart from the sound's script in test/.
 | sound/ | The voices, and the Web Audio synthesizer, behind a port that tests can listen to |
 | views/ | What's drawn, with a style sheet beside each file that needs one |
 
-The page uses Stet's look, icons, dialogs, tabs, tooltips and shortcuts, and extra/data_table for the logbook. A dog's clues don't use extra/data_table: they're a diagram of up to nine narrow columns, headed by the buttons that edit the map, and that package's columns are at least 48 pixels wide, which wouldn't fit a phone. extra/undo is left out because a stroke is undone by drawing it again, and toasts because each message has a place beside what it's about.
+The page uses Stet's look, icons, dialogs, tabs, tooltips and shortcuts, and extra/data_table for the logbook. A dog's clues don't use extra/data_table: they're a diagram of up to nine narrow columns, headed by the buttons that edit the map, and that package's columns are at least 48 pixels wide, which wouldn't fit a phone. extra/undo is left out because an arrow is erased by drawing it again, and toasts because each message has a place beside what it's about.

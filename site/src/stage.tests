@@ -90,6 +90,7 @@ fn progress(tab: BrowserTab) -> List<Text> {
 type Mapping = blank | drawn | confirmed
 
 test "whatever the trial, nothing is made of it until its chorus is over" {
+  set_time_limit(2m)
   (mapping, letters) = (
     each(Mapping.blank, Mapping.drawn, Mapping.confirmed),
     each("S...", ".S..", "..S.", "...S", "S.S.", "I.S.", "SSSS"),

@@ -130,7 +130,7 @@ test "starting over asks first" {
   expect tab.count(css(".earned")) == 0
 }
 
-test "saved work that doesn't fit the yard is set aside" {
+test "saved work that doesn't fit the yard is ignored" {
   tab = open_blank_tab()
   book = each(`{"map": []}`, `{"map": [{}, {}, {}, {}], "is_confirmed": true}`, "7")
   tab.store(:local, "casebooks", `{"books": {"first_snow": ` + book + "}}")
@@ -139,7 +139,7 @@ test "saved work that doesn't fit the yard is set aside" {
   expect entries(tab).size == 4 and tab.count(css(".earned")) == 0
 }
 
-// Only a page test runs the JavaScript that players get. A confirmed map is set aside unless it's
+// Only a page test runs the JavaScript that players get. A confirmed map is ignored unless it's
 // the yard's own, so this also pins what the seed gives there.
 test "work that was saved in a wild yard by an earlier release is still there" {
   tab = open_blank_tab()

@@ -23,7 +23,7 @@ pub type Casebook {
     @is_confirmed == old @is_confirmed and @failed_checks == old @failed_checks
   }
 
-  // A book that stopped belonging to its yard would be set aside, with all of the player's work.
+  // A book that stopped belonging to its yard would be dropped, with all of the player's work.
   // `check` claims this too, of the yard that it's given.
   claim every method except [check] {
     every puzzle: Puzzle {
