@@ -78,9 +78,9 @@ test "a wild yard that's come back to has its own address too" {
 }
 
 type Way = new_pack | trail_stop | reload | front_page | wild_link | broken_link
-type Ways = List<Way> where it.size <= 5
 
-test "however a wild yard was reached, its address gives a friend the same one" (ways: Ways) {
+test "however a wild yard was reached, its address gives a friend the same one" {
+  ways = [Way.all[each(0..Way.all.size)], Way.all[each(0..Way.all.size)]]
   (tab, friend) = (open_tab("/"), open_blank_tab(browser: "friend"))
   for way in ways {
     match way {
