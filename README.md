@@ -75,7 +75,7 @@ These hold for every yard and every trial.
 **Where the proofs stop**
 
 - They're about the rules' answers. That the page passes the right yard, dog and trial, and shows and saves what comes back, is only tested.
-- Code could replace a whole casebook without calling its methods. So it's checked on every move that the new book loses no trial, star or confirmed map, and no count of wrong guesses. Only shelf.stet can save a book without that check, as it does to start a yard over.
+- Code could replace a whole casebook without calling its methods. So it's checked on every move that the new book loses no trial, star or confirmed map, and no count of wrong guesses. Starting over skips that check, and so would new code that wrote to the storage itself.
 - Saved work is tested as it's read, and ignored unless it fits the yard, so a wrong map can't pass as confirmed. Someone who edits it by hand can still add trials or erase wrong guesses.
 - That a dog, a trial or a book belongs to the yard that it's used with is checked on every call.
 
