@@ -10,12 +10,6 @@ It's written in Stet, whose pages are experimental. It has only been tried in Ch
     stet prove            # proves the claims
     stet release          # writes the site to site/dist
 
-## Open questions for the owner
-
-- **Should damaged saved work be rescued?** A casebook that doesn't fit its yard is ignored, and the next move there overwrites it. If one can't be read at all, every yard starts empty with no message, and the old text is kept under the storage key `casebooks.unread`. It takes an edit by hand, or a release that changes a yard, to cause either. The alternative is to keep each book under its own key, and to tell the player.
-- **Is the browser's ordinary storage safe enough?** A browser that's killed can lose the last minute of moves, and two tabs that save within milliseconds can lose one. `storage.records` would mend the first and confine the second to one yard, but everyone's saved work would have to be moved.
-- **Should there be an Undo?** Erasing an arrow lowers a threshold that can no longer be met, and drawing it again doesn't raise it. So a stray stroke can take two steps to put right.
-
 ## How to play
 
 1. **Listen.** Pick dogs to start, take others indoors with their house buttons, and sound the siren. The timeline shows each entry, and the logbook keeps every trial.
@@ -31,9 +25,37 @@ The brief left these open, so they were decided here.
 - Friendship goes one way. Every dog has at least one friend, and a threshold from 1 to its number of friends. You're told the most friends that any dog in the yard has.
 - The starters howl on beat 0, whatever their thresholds, and a dog that has started keeps howling.
 - Trials are free, and may have any number of starters. One that's repeated is logged once.
-- A yard has three stars: for the true map, for reaching it with no wrong guess, and for meeting the target. The first and the last together solve the yard.
+- A yard has three stars: for the true map, for reaching it with no wrong guess or hint, and for meeting the target. The first and the last together solve the yard.
 - A check is a wrong guess only if the map is complete, fits all your trials, gives no dog more friends than you were told, and is still wrong. You're then shown a trial that catches it out. A map that's confirmed is locked, until you start the yard over.
 - A yard never changes, since links and saved work know it only by its name. A new yard needs a new name.
+
+## Hints
+
+The notebook has a Hint button until the yard is solved. It first skips any chorus that's playing, and it never draws on the map or sounds the siren.
+
+These must always hold:
+
+- A hint tells you only what follows from what you've heard and been told. Two yards that have given you the same evidence give you the same hint, and every fact that it states is true.
+- Hints always get you further. A trial that one sets up before the map is confirmed rules out at least one explanation, and doing as they say solves any yard.
+- No hint takes away a star that you've earned.
+
+**Before the map is confirmed,** a hint is about the open dog. If that dog is settled (one explanation is left, and your map has it), the hint opens the first dog that isn't. If all are settled, it says "Check your map.", which is free and isn't counted. Otherwise it gives the first of these that applies, taking dogs alphabetically:
+
+1. A friend that's in every explanation, and isn't drawn.
+2. A drawn friend that's in no explanation.
+3. The threshold that every explanation has, if your map has another and enough friends are drawn to set it.
+4. A trial with nobody indoors, whose sirens split the explanations most evenly by whether the dog joins on beat 1. Ties go to the smaller group, and then the alphabetically first.
+
+**Once the map is confirmed,** it takes the smallest set of starters that raises the yard and shares the most dogs with your sirens, the alphabetically first on a tie. It keeps the shared sirens, clears the rest of the setup, and adds the first dog that's missing. If none is, it says "Sound the siren."
+
+- **The price.** A hint before the map is confirmed loses the second star. While that's at stake you're asked first, and declining reveals and counts nothing.
+- **The count.** Each yard counts its hints until it's started over. Advice is counted once: it's the same if it states the same fact, sets up the same sirens for the same dog, or has the same words on a confirmed map. A count above zero shows in the notebook, in the list of yards and on solving. Work that was saved before there were hints has none, and keeps its stars.
+- **A hint is withdrawn** when the map (in any tab), the setup or the yard next changes, or a chorus ends. It also goes when the map is confirmed, or another tab logs a trial or starts the yard over, since it could then be out of date.
+
+## Limits of saved work
+
+- Damaged work isn't rescued. A casebook that doesn't fit its yard is ignored, and the next move there overwrites it. If one can't be read at all, every yard starts empty with no message, and the old text is kept under the storage key `casebooks.unread`. It takes an edit by hand, or a release that changes a yard, to cause either.
+- It's in the browser's ordinary storage. A browser that's killed can lose the last minute of moves, and two tabs that save within milliseconds can lose one.
 
 ## What's proved
 
@@ -99,4 +121,4 @@ It's all in site/src, apart from the sound's script in test/.
 | sound/ | The voices, and the Web Audio synthesizer, behind a port that tests can listen to |
 | views/ | What's drawn, with a style sheet beside each file that needs one |
 
-The page uses Stet's look, icons, dialogs, tabs, tooltips and shortcuts, and extra/data_table for the logbook. A dog's clues don't use extra/data_table: they're a diagram of up to nine narrow columns, headed by the buttons that edit the map, and that package's columns are at least 48 pixels wide, which wouldn't fit a phone. extra/undo is left out because an arrow is erased by drawing it again, and toasts because each message has a place beside what it's about.
+The page uses Stet's look, icons, dialogs, tabs, tooltips and shortcuts, and extra/data_table for the logbook. A dog's clues don't use extra/data_table: they're a diagram of up to nine narrow columns, headed by the buttons that edit the map, and that package's columns are at least 48 pixels wide, which wouldn't fit a phone. extra/undo is left out because the owner wants no Undo, and toasts because each message has a place beside what it's about.
