@@ -1,0 +1,84 @@
+// Chooses a hint. Nothing here is given the real yard, so it can't let slip what the player has no
+// way to know.
+import ./clues { is_group }
+import ./ear { Dog, Ear, Threshold, all_but, all_dogs }
+import ./telling { joins }
+
+// Something that's true of a dog's ear.
+pub type Fact = listens_to(friend: Dog) | ignores(stranger: Dog) | needs(threshold: Threshold)
+
+pub type Hint =
+  | fact(dog: Dog, fact: Fact)
+  // With these sirens, `yes` of the dog's explanations have it join on beat 1, and `no` don't.
+  | question(dog: Dog, sirens: List<Dog>, yes: Size, no: Size)
+  | check_map
+
+pub spec fn is_true_of(fact: Fact, ear: Ear) -> Bool {
+  match fact {
+    :listens_to(friend) => ear.friends.has(friend)
+    :ignores(stranger) => not ear.friends.has(stranger)
+    :needs(threshold) => ear.threshold == threshold
+  }
+}
+
+// Whether the fact is true of every explanation, and one move would make it true of the drawing.
+pub spec fn is_worth_saying(fact: Fact, drawn: Ear, left: [Ear]) -> Bool {
+  (every ear in left { is_true_of(fact, ear) })
+    and not is_true_of(fact, drawn)
+    and if fact is :needs(threshold) { threshold <= drawn.friends.size }
+}
+
+// `left` has the explanations that are left for each dog.
+pub fn about_map(map: [Ear], left: [List<Ear>], open: Dog) -> Hint {
+  require open < map.size and left.size == map.size
+
+  dog = dog_in_doubt(map, left, open) else return :check_map
+  if fact_to_draw(map[dog], left[dog]) is some(fact) { return :fact(dog, fact) }
+  sirens = evenest_split(left[dog], dog, map.size)
+  yes = count_joining(left[dog], sirens)
+  :question(dog, sirens, yes, left[dog].size - yes)
+}
+
+// The open dog, or else the first, that isn't settled.
+pub fn dog_in_doubt(map: [Ear], left: [List<Ear>], open: Dog) -> Dog? {
+  require open < map.size and left.size == map.size
+
+  if not is_settled(map[open], left[open]) { return open }
+  all_dogs(map.size).first_where(dog => not is_settled(map[dog], left[dog]))
+}
+
+fn is_settled(drawn: Ear, left: [Ear]) -> Bool { left.size == 1 and left[0] == drawn }
+
+fn fact_to_draw(drawn: Ear, left: [Ear]) -> Fact? {
+  require not left.is_empty()
+  claim if result is some(fact) { is_worth_saying(fact, drawn, left) }
+  claim if result is none {
+    every fact: Fact { not is_worth_saying(fact, drawn, left) }
+  }
+
+  missing = left[0].friends.first_where(friend => {
+    not drawn.friends.has(friend) and left.all(ear => ear.friends.has(friend))
+  })
+
+  if missing is some(friend) { return :listens_to(friend) }
+  mistaken = drawn.friends.first_where(friend => left.all(ear => not ear.friends.has(friend)))
+  if mistaken is some(stranger) { return :ignores(stranger) }
+  threshold = left[0].threshold
+  can_be_set = threshold != drawn.threshold and threshold <= drawn.friends.size
+  if can_be_set and left.all(ear => ear.threshold == threshold) { return :needs(threshold) }
+  none
+}
+
+// Ties go to the smaller group, and then to the alphabetically first.
+fn evenest_split(left: [Ear], dog: Dog, size: Size) -> List<Dog> {
+  groups = clues.groups_of(all_but(dog, size), size)
+  groups.min_by(
+    group => ((2 * count_joining(left, group) - left.size).abs(), group.size, group[..])
+  ) else panic("there's always the empty group")
+}
+
+fn count_joining(left: [Ear], sirens: [Dog]) -> Size {
+  claim result == left.count(ear => joins(ear, sirens))
+
+  left.count(ear => ear.friends.count(friend => sirens.has(friend)) >= ear.threshold)
+}
