@@ -2,7 +2,9 @@
 // way to know.
 import ./clues { is_group }
 import ./ear { Dog, Ear, Threshold, all_but, all_dogs }
+import ./puzzle { raises }
 import ./telling { joins }
+import ./trial { Trial }
 
 // Something that's true of a dog's ear.
 pub type Fact = listens_to(friend: Dog) | ignores(stranger: Dog) | needs(threshold: Threshold)
@@ -12,6 +14,9 @@ pub type Hint =
   // With these sirens, `yes` of the dog's explanations have it join on beat 1, and `no` don't.
   | question(dog: Dog, sirens: List<Dog>, yes: Size, no: Size)
   | check_map
+  // The sirens are those that are kept, and this dog.
+  | start(dog: Dog, sirens: List<Dog>)
+  | sound_siren(sirens: List<Dog>)
 
 pub spec fn is_true_of(fact: Fact, ear: Ear) -> Bool {
   match fact {
@@ -81,4 +86,20 @@ fn count_joining(left: [Ear], sirens: [Dog]) -> Size {
   claim result == left.count(ear => joins(ear, sirens))
 
   left.count(ear => ear.friends.count(friend => sirens.has(friend)) >= ear.threshold)
+}
+
+// `map` has been confirmed, `target` is the fewest starters that raise it, and `sirens` are the
+// dogs that have one now.
+pub fn about_starters(map: [Ear], target: Size, sirens: [Dog]) -> Hint {
+  starters = nearest_starters(map, target, sirens)
+  missing = starters.first_where(dog => not sirens.has(dog)) else return :sound_siren(starters)
+  :start(missing, starters.filter(dog => dog == missing or sirens.has(dog)))
+}
+
+// Of the sets that meet the target, the alphabetically first of those that share the most sirens.
+fn nearest_starters(map: [Ear], target: Size, sirens: [Dog]) -> List<Dog> {
+  groups = clues.groups_of(all_dogs(map.size), target)
+  enough = groups.filter(group => raises(map, Trial.starting(group, map.size)))
+  enough.min_by(group => (-group.count(dog => sirens.has(dog)), group[..]))
+    else panic("the target can always be met")
 }

@@ -40,3 +40,19 @@ test "a settled dog passes the hint to the first that isn't, and not to the next
 test "a dog that's drawn rightly by luck isn't settled" {
   expect first_dogs(ear_of(1, [1]), [ear_of(1, [1]), ear_of(1, [2])]) == :question(0, [1], 1, 1)
 }
+
+// Dogs 0 and 3 set each other off, as do 1 and 2. So it takes one starter from each pair.
+const two_pairs = [ear_of(1, [3]), ear_of(1, [2]), ear_of(1, [1]), ear_of(1, [0])]
+
+test "starters are added one at a time, from the set that's nearest the setup" {
+  expect about_starters(two_pairs, 2, []) == :start(0, [0])
+  expect about_starters(two_pairs, 2, [0]) == :start(1, [0, 1])
+  expect about_starters(two_pairs, 2, [2]) == :start(0, [0, 2])
+  expect about_starters(two_pairs, 2, [3]) == :start(1, [1, 3])
+  expect about_starters(two_pairs, 2, [2, 3]) == :sound_siren([2, 3])
+}
+
+test "sirens that aren't in the set are cleared" {
+  expect about_starters(two_pairs, 2, [1, 2]) == :start(0, [0, 1])
+  expect about_starters(two_pairs, 2, [1, 2, 3]) == :sound_siren([1, 3])
+}

@@ -12,6 +12,16 @@ pub Trial is Json
 // A trial in which every dog is outside, and none has the siren.
 pub fn Trial.quiet(size: Size) -> Trial { Trial { roles: List.filled(size, Role.listening) } }
 
+// A trial in which every dog is outside, and just these have the siren.
+pub fn Trial.starting(starters: [Dog], size: Size) -> Trial {
+  claim result.roles.size == size
+  claim every dog, role in result.roles {
+    role == if starters.has(dog) { Role.siren } else { Role.listening }
+  }
+
+  Trial { roles: List.filled_by(size, dog => if starters.has(dog) { Role.siren } else { Role.listening }) }
+}
+
 pub fn Trial.starter_count(self) -> Size {
   claim result == @roles.filter(role => role is :siren).size
 
