@@ -156,7 +156,7 @@ test "work that was saved in a wild yard by an earlier release is still there" {
   expect title(tab) == "Wild Yard 7"
   expect tab.texts(css(".scoreboard li")) == [
     "Draw the true map (done)",
-    "Make no wrong guess (missed)",
+    "Map it with no wrong guess or hint (missed)",
     "Raise the yard with 3 starters",
   ]
   expect entries(tab).filter(entry => entry != "indoors")

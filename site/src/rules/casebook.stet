@@ -2,7 +2,8 @@
 import json { Json }
 import ./clues { Clue, explains_all, fits_all }
 import ./chorus
-import ./ear { Dog, Ear, Threshold, all_but, is_playable, is_possible }
+import ./ear { Dog, Ear, Threshold, all_but, all_dogs, is_playable, is_possible }
+import ./hint { Advice, Hint }
 import ./puzzle { Puzzle, raises }
 import ./trial { Trial }
 import ./verdict { Verdict, exposes, is_wrong_guess }
@@ -12,6 +13,7 @@ pub type Casebook {
   pub readonly trials: List<Trial> = [],
   pub readonly failed_checks: Size = 0,
   pub readonly is_confirmed: Bool = false,
+  pub readonly hints: List<Advice> = [],
 }
   // A confirmed map is locked.
   claim every method {
@@ -22,6 +24,9 @@ pub type Casebook {
   claim every method except [check] {
     @is_confirmed == old @is_confirmed and @failed_checks == old @failed_checks
   }
+
+  // Nothing but taking a hint changes the count of them.
+  claim every method except [take_hint] { @hints == old @hints }
 
   // A book that stopped belonging to its yard would be dropped, with all of the player's work.
   // `check` claims this too, of the yard that it's given.
@@ -55,6 +60,7 @@ pub Casebook is Json
 pub fn Casebook.new(size: Size) -> Casebook {
   claim every puzzle: Puzzle { result.belongs_to(puzzle) == (puzzle.size() == size) }
   claim result.trials.is_empty() and result.failed_checks == 0 and not result.is_confirmed
+  claim result.hints.is_empty()
 
   Casebook { map: List.filled(size, Ear {}) }
 }
@@ -80,6 +86,7 @@ pub fn Casebook.follows(self, earlier: Casebook) -> Bool {
   claim if result {
     (every trial in earlier.trials { @trials.has(trial) })
       and @failed_checks >= earlier.failed_checks
+      and (every advice in earlier.hints { @hints.has(advice) })
       and (not earlier.is_confirmed or @map == earlier.map)
       and every ears: List<Ear> {
         every star: Star {
@@ -92,8 +99,15 @@ pub fn Casebook.follows(self, earlier: Casebook) -> Bool {
     return false
   }
 
+  if @hints.size < earlier.hints.size or @hints[..earlier.hints.size] != earlier.hints {
+    return false
+  }
+
   if not earlier.is_confirmed { return @failed_checks >= earlier.failed_checks }
-  @is_confirmed and @map == earlier.map and @failed_checks == earlier.failed_checks
+  @is_confirmed
+    and @map == earlier.map
+    and @failed_checks == earlier.failed_checks
+    and @is_unaided() == earlier.is_unaided()
 }
 
 // A trial that's run again gives the same chorus, so it's only written down once.
@@ -177,13 +191,56 @@ pub fn Casebook.check(edit self, puzzle: Puzzle) -> Verdict {
   found
 }
 
+// The hint for a player who has this dog's page open, and this trial set up.
+pub fn Casebook.hint_for(self, puzzle: Puzzle, open: Dog, setup: Trial) -> Hint {
+  require @belongs_to(puzzle) and open < @map.size
+
+  if @is_confirmed {
+    return hint.about_starters(@map, puzzle.target(), setup.dogs_with(:siren))
+  }
+
+  hint.about_map(@map, @explanations_by_dog(puzzle), open)
+}
+
+// Whether the next hint would lose a star that could still be won.
+pub fn Casebook.would_hint_cost_star(self, puzzle: Puzzle) -> Bool {
+  require @belongs_to(puzzle)
+
+  not @is_confirmed
+    and @is_unaided()
+    and not hint.are_all_settled(@map, @explanations_by_dog(puzzle))
+}
+
+// Gives a hint and counts it, unless the yard is solved, or the player hasn't agreed to its price.
+pub fn Casebook.take_hint(
+  edit self,
+  puzzle: Puzzle,
+  open: Dog,
+  setup: Trial,
+  may_cost_star: Bool,
+) -> Hint? {
+  require @belongs_to(puzzle) and open < @map.size
+
+  if @is_solved(puzzle) or (not may_cost_star and @would_hint_cost_star(puzzle)) { return none }
+  found = @hint_for(puzzle, open, setup)
+  if found.advice() is some(advice) and not @hints.has(advice) { @hints.push(advice) }
+  found
+}
+
+// Whether the map has been drawn with no wrong guess or hint, so far.
+pub fn Casebook.is_unaided(self) -> Bool {
+  @failed_checks == 0 and not @hints.any(advice => advice.is_about_map())
+}
+
 pub type Star = true_map | first_check | full_chorus
 
 // This doesn't mention the target, so the last star doesn't rest on that number being right.
 spec fn deserves(book: Casebook, star: Star, ears: [Ear]) -> Bool {
   match star {
     :true_map => book.is_confirmed
-    :first_check => book.is_confirmed and book.failed_checks == 0
+    :first_check => book.is_confirmed
+      and book.failed_checks == 0
+      and every advice in book.hints { advice is :start(_) | :sound_siren }
     :full_chorus => any trial in book.trials {
       raises(ears, trial) and every other: Trial {
         if raises(ears, other) { other.starter_count() >= trial.starter_count() }
@@ -200,7 +257,7 @@ pub fn Casebook.has_earned(self, star: Star, puzzle: Puzzle) -> Bool {
 
   match star {
     :true_map => @is_confirmed
-    :first_check => @is_confirmed and @failed_checks == 0
+    :first_check => @is_confirmed and @is_unaided()
     :full_chorus => @fewest_starters(puzzle) == puzzle.target()
   }
 }
@@ -260,6 +317,10 @@ pub fn Casebook.explanations_of(self, dog: Dog, puzzle: Puzzle) -> List<Ear> {
   claim if is_playable(puzzle.ears) and result.size == 1 { result[0] == puzzle.ears[dog] }
 
   clues.explanations(@clues_about(dog, puzzle), all_but(dog, puzzle.size()), puzzle.max_friends())
+}
+
+fn Casebook.explanations_by_dog(self, puzzle: Puzzle) -> List<List<Ear>> {
+  all_dogs(puzzle.size()).map(dog => @explanations_of(dog, puzzle))
 }
 
 // The book as it reads while this trial's chorus is still playing, so that it doesn't spoil the

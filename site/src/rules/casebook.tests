@@ -63,8 +63,46 @@ test "a book follows an earlier one only if it undoes none of it" {
   expect not Casebook { ..confirmed, map: Casebook(4).map }.follows(confirmed)
 }
 
+test "a hint about the map needs a yes while it would cost a star, and is counted once" {
+  (puzzle, quiet) = (Puzzle(relay), Trial.quiet(4))
+  var book = true_book()
+  expect book.take_hint(puzzle, 0, quiet, false) is none and book == true_book()
+  first = book.take_hint(puzzle, 0, quiet, true)
+  expect first is some(:question(0, _, _, _)) and book.take_hint(puzzle, 0, quiet, false) == first
+  expect book.hints.size == 1
+  expect book.check(puzzle) == :correct and book.stars(puzzle) == [:true_map]
+}
+
+test "after a wrong guess, a hint has no star left to cost" {
+  expect not Casebook { map: relay, failed_checks: 1 }.would_hint_cost_star(Puzzle(relay))
+}
+
+test "a hint on a confirmed map is counted, and leaves its stars alone" {
+  puzzle = Puzzle(relay)
+  var book = Casebook { map: relay, is_confirmed: true }
+  expect book.take_hint(puzzle, 0, trial_of(".S.."), false) == :start(0, [0])
+  expect book.take_hint(puzzle, 0, trial_of("SS.."), false) == :sound_siren([0])
+  expect book.take_hint(puzzle, 0, trial_of("..S."), false) == :sound_siren([2])
+  expect book.hints.size == 2 and book.stars(puzzle) == [:true_map, :first_check]
+  book.record(trial_of("S..."))
+  expect book.take_hint(puzzle, 0, trial_of("...."), true) is none and book.hints.size == 2
+}
+
+test "a book can't follow by forgetting a hint, or by adding one that loses an earned star" {
+  confirmed = Casebook { map: relay, is_confirmed: true }
+  hinted = Casebook { ..confirmed, hints: [:start(0)] }
+  expect hinted.follows(confirmed) and not confirmed.follows(hinted)
+  expect not Casebook { ..confirmed, hints: [:fact(0, :needs(1))] }.follows(confirmed)
+}
+
 type RelayDog = Int where 0 <= it < 4
-type Step = toggle(RelayDog, RelayDog) | threshold(RelayDog, RelayDog) | start(RelayDog) | check
+
+type Step =
+  | toggle(RelayDog, RelayDog)
+  | threshold(RelayDog, RelayDog)
+  | start(RelayDog)
+  | check
+  | hint(RelayDog)
 
 test "whatever the player does, the book still belongs and reads back" (steps: List<Step>) {
   puzzle = Puzzle(relay)
@@ -75,6 +113,7 @@ test "whatever the player does, the book still belongs and reads back" (steps: L
       :threshold(dog, extra) => book.set_threshold(dog, 1 + extra)
       :start(dog) => book.record(trial_of(".".repeat(dog) + "S" + ".".repeat(3 - dog)))
       :check => _ = book.check(puzzle)
+      :hint(dog) => _ = book.take_hint(puzzle, dog, Trial.quiet(4), true)
     }
 
     expect book.belongs_to(puzzle)

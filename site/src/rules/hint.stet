@@ -1,5 +1,6 @@
 // Chooses a hint. Nothing here is given the real yard, so it can't let slip what the player has no
 // way to know.
+import json { Json }
 import ./clues { is_group }
 import ./ear { Dog, Ear, Threshold, all_but, all_dogs }
 import ./puzzle { raises }
@@ -8,6 +9,7 @@ import ./trial { Trial }
 
 // Something that's true of a dog's ear.
 pub type Fact = listens_to(friend: Dog) | ignores(stranger: Dog) | needs(threshold: Threshold)
+pub Fact is Json
 
 pub type Hint =
   | fact(dog: Dog, fact: Fact)
@@ -17,6 +19,28 @@ pub type Hint =
   // The sirens are those that are kept, and this dog.
   | start(dog: Dog, sirens: List<Dog>)
   | sound_siren(sirens: List<Dog>)
+
+// What's counted and saved of a hint. Two hints that give the same advice count as one.
+pub type Advice =
+  | fact(dog: Dog, fact: Fact)
+  | question(dog: Dog, sirens: List<Dog>)
+  | start(dog: Dog)
+  | sound_siren
+
+pub Advice is Json
+
+// "Check your map." is free.
+pub fn Hint.advice(self) -> Advice? {
+  match self {
+    :fact(dog, fact) => :fact(dog, fact)
+    :question(dog, sirens, _, _) => :question(dog, sirens)
+    :check_map => none
+    :start(dog, _) => :start(dog)
+    :sound_siren(_) => :sound_siren
+  }
+}
+
+pub fn Advice.is_about_map(self) -> Bool { self is :fact(_, _) | :question(_, _) }
 
 pub spec fn is_true_of(fact: Fact, ear: Ear) -> Bool {
   match fact {
@@ -45,11 +69,17 @@ pub fn about_map(map: [Ear], left: [List<Ear>], open: Dog) -> Hint {
 }
 
 // The open dog, or else the first, that isn't settled.
-pub fn dog_in_doubt(map: [Ear], left: [List<Ear>], open: Dog) -> Dog? {
+fn dog_in_doubt(map: [Ear], left: [List<Ear>], open: Dog) -> Dog? {
   require open < map.size and left.size == map.size
 
   if not is_settled(map[open], left[open]) { return open }
   all_dogs(map.size).first_where(dog => not is_settled(map[dog], left[dog]))
+}
+
+pub fn are_all_settled(map: [Ear], left: [List<Ear>]) -> Bool {
+  require left.size == map.size
+
+  all_dogs(map.size).all(dog => is_settled(map[dog], left[dog]))
 }
 
 fn is_settled(drawn: Ear, left: [Ear]) -> Bool { left.size == 1 and left[0] == drawn }

@@ -19,7 +19,9 @@ pub fn Trial.starting(starters: [Dog], size: Size) -> Trial {
     role == if starters.has(dog) { Role.siren } else { Role.listening }
   }
 
-  Trial { roles: List.filled_by(size, dog => if starters.has(dog) { Role.siren } else { Role.listening }) }
+  Trial {
+    roles: List.filled_by(size, dog => if starters.has(dog) { Role.siren } else { Role.listening }),
+  }
 }
 
 pub fn Trial.starter_count(self) -> Size {

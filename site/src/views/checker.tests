@@ -16,7 +16,8 @@ test "an unfinished map is sent back for free" {
   draw(tab, "CA DC")
   tab.click("Check my map")
   expect verdict_of(tab) == "Every dog has a friend, and Biscuit has none yet. That check was free."
-  expect summary(tab).starts_with("Biscuit") and goals(tab)[1] == "Make no wrong guess"
+  expect summary(tab).starts_with("Biscuit")
+    and goals(tab)[1] == "Map it with no wrong guess or hint"
   draw(tab, "AB")
   expect verdict_of(tab) == "Be sure first: a wrong guess costs a star."
 }
@@ -29,7 +30,7 @@ test "a map that an old trial disproves is sent back to that trial for free" {
   tab.click("Check my map")
   expect verdict_of(tab).starts_with("The trial on the timeline shows that you have Biscuit wrong.")
   expect entries(tab) == ["indoors", "stayed quiet", "started", "joined on beat 1"]
-  expect goals(tab)[1] == "Make no wrong guess"
+  expect goals(tab)[1] == "Map it with no wrong guess or hint"
 }
 
 test "a wrong guess costs a star, and plays a trial that shows why" {
@@ -43,8 +44,11 @@ test "a wrong guess costs a star, and plays a trial that shows why" {
   expect verdict_of(tab) == "Check again when you're ready."
   draw(tab, "DB AB")
   tab.click("Check my map")
-  expect goals(tab)
-    == ["Draw the true map (done)", "Make no wrong guess (missed)", "Raise the yard with 1 starter"]
+  expect goals(tab) == [
+    "Draw the true map (done)",
+    "Map it with no wrong guess or hint (missed)",
+    "Raise the yard with 1 starter",
+  ]
 }
 
 test "a true map is locked, and points to the target" {
@@ -52,7 +56,7 @@ test "a true map is locked, and points to the target" {
   draw(tab, "CA AB DC CD")
   tab.click("Check my map")
   expect verdict_of(tab) == "Your map is true! Now use it to raise the whole yard with 1 starter."
-  expect goals(tab)[1] == "Make no wrong guess (done)"
+  expect goals(tab)[1] == "Map it with no wrong guess or hint (done)"
     and tab.is_disabled("Denali listens to Cinder")
 }
 
@@ -97,7 +101,7 @@ test "a map with too many friends for the yard is sent back for free" {
   // No trial has had Biscuit listening to Denali.
   draw(tab, "CA DC CD AB DB")
   tab.click("Check my map")
-  expect goals(tab)[1] == "Make no wrong guess"
+  expect goals(tab)[1] == "Map it with no wrong guess or hint"
   expect verdict_of(tab)
     == "No dog here has more than 1 friend, and you've given Biscuit 2. That check was free."
   expect tab.texts(css(".doubt")) == ["That's too many friends. No dog here has more than 1."]
