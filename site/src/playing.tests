@@ -54,3 +54,21 @@ pub fn commentary(tab: BrowserTab) -> Text { tab.texts(css(".controls p")).join(
 pub fn clue_lines(tab: BrowserTab) -> List<Text> { tab.texts(css(".clue")) }
 
 pub fn summary(tab: BrowserTab) -> Text { tab.texts(css(".dog-page h3")).join("") }
+
+pub fn hint_shown(tab: BrowserTab) -> Text { tab.texts(css(".hint")).join("") }
+
+pub fn hint_count(tab: BrowserTab) -> Text { tab.texts(css(".hint-count")).join("") }
+
+// Takes a hint that doesn't ask first, and gives its words.
+pub fn next_hint(tab: BrowserTab) -> Text {
+  tab.click("Hint")
+  expect not tab.is_visible("Take the hint")
+  hint_shown(tab)
+}
+
+// The same, for the one that costs a star.
+pub fn first_hint(tab: BrowserTab) -> Text {
+  tab.click("Hint")
+  tab.click("Take the hint")
+  hint_shown(tab)
+}

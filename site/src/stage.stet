@@ -37,6 +37,9 @@ pub var showings = 0
 pub var beat: Int? = none
 pub live is_playing = @beat is not none
 
+// This counts the choruses that have played to their end, or been skipped.
+pub var endings = 0
+
 // As much of the shown trial's chorus as has been played.
 pub live heard: Chorus? = @shown.map(trial => {
   whole = chorus.run(game.puzzle.ears, trial)
@@ -62,10 +65,12 @@ pub fn toggle_role(dog: Dog, role: Role) {
   if @setup.roles[dog] == :siren { volume.play(:yip(dog)) }
 }
 
-pub fn clear() {
+pub fn arrange(trial: Trial) {
   skip()
-  @setup = Trial.quiet(game.puzzle.size())
+  @setup = trial
 }
+
+pub fn clear() { arrange(Trial.quiet(game.puzzle.size())) }
 
 pub fn reset() {
   clear()
@@ -129,6 +134,7 @@ pub fn skip() {
 
 fn finish() {
   volume.play(:hush)
+  if @is_playing { @endings += 1 }
   @beat = none
   @unheard = none
 }

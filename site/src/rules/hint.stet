@@ -20,6 +20,14 @@ pub type Hint =
   | start(dog: Dog, sirens: List<Dog>)
   | sound_siren(sirens: List<Dog>)
 
+// The dogs that the hint gives the siren to, if it sets up a trial.
+pub fn Hint.sirens(self) -> List<Dog>? {
+  match self {
+    :question(_, sirens, _, _) | :start(_, sirens) | :sound_siren(sirens) => sirens
+    :fact(_, _) | :check_map => none
+  }
+}
+
 // What's counted and saved of a hint. Two hints that give the same advice count as one.
 pub type Advice =
   | fact(dog: Dog, fact: Fact)

@@ -21,6 +21,7 @@ fn message() -> Text {
   if stage.book.is_confirmed { return confirmation() }
   if notes.objection is some(found) { return explain(found) }
   if stage.book.failed_checks > 0 { return "Check again when you're ready." }
+  if not stage.book.is_unaided() { return "Check when you're ready." }
   "Be sure first: a wrong guess costs a star."
 }
 

@@ -3,6 +3,7 @@ import ../game
 import ../notes
 import ./checker { Checker }
 import ./dog_page { DogPage }
+import ./hint_bar { HintBar }
 import ./map { MapDrawing }
 
 pub view Notebook() {
@@ -12,6 +13,7 @@ pub view Notebook() {
       <p class="muted">"Each dog has {friend_range(game.puzzle.max_friends())}"</p>
     </header>
     <MapDrawing/>
+    <HintBar/>
     <DogPage dog={notes.subject}/>
     <Checker/>
   </section>

@@ -29,9 +29,7 @@ pub view Victory() {
           for dog in 0..4 { <Figure dog={dog} pose={:howling}/> }
         </div>
         <h2>"You know who starts the howling"</h2>
-        <p>
-          "You solved {game.yard.title()} in {stage.book.trials.size.with_noun("trial", "trials")}."
-        </p>
+        <p>"You solved {game.yard.title()} in {effort()}."</p>
         <Goals/>
         <div class="row">
           <button on.click={@is_open = false}>"Stay a while"</button>
@@ -48,4 +46,10 @@ pub view Victory() {
       </div>
     </dialog.Dialog>
   }
+}
+
+fn effort() -> Text {
+  trials = stage.book.trials.size.with_noun("trial", "trials")
+  if stage.book.hints.is_empty() { return trials }
+  "{trials}, with {stage.book.hints.size.with_noun("hint", "hints")}"
 }

@@ -1,0 +1,73 @@
+// Asking for a hint, and how long it stands.
+import widgets/dialog
+import ./game
+import ./notes
+import ./rules/ear { Ear }
+import ./rules/hint { Hint }
+import ./rules/trial { Trial }
+import ./rules/yards { Yard }
+import ./stage
+
+// A hint stands until any of this changes. The book may be changed in another tab too.
+data Situation {
+  yard: Yard,
+  map: List<Ear>,
+  is_confirmed: Bool,
+  trials_heard: Size,
+  has_hints: Bool,
+  setup: Trial,
+  choruses_ended: Int,
+}
+
+live situation = Situation {
+  yard: game.yard,
+  map: stage.book.map,
+  is_confirmed: stage.book.is_confirmed,
+  trials_heard: stage.book.trials.size,
+  has_hints: not stage.book.hints.is_empty(),
+  setup: stage.setup,
+  choruses_ended: stage.endings,
+}
+
+var given: (Hint, Situation)? = none
+
+pub live standing: Hint? = if @given is some((found, then)) and then == @situation {
+  found
+} else {
+  none
+}
+
+// Undoing a change doesn't bring the hint back.
+task withdraw {
+  restart on @standing
+
+  if @standing is none { @given = none }
+}
+
+pub action ask() {
+  skip if running
+
+  stage.skip()
+  if not stage.book.would_hint_cost_star(game.puzzle) {
+    give(false)
+    return
+  }
+
+  detail = "You'll miss this yard's second star, “Map it with no wrong guess or hint”. More hints cost nothing."
+  if await dialog.confirm(
+    "Take a hint?",
+    detail: detail,
+    accept: "Take the hint",
+    is_destructive: true,
+  ) {
+    give(true)
+  }
+}
+
+fn give(may_cost_star: Bool) {
+  (puzzle, open, setup) = (game.puzzle, notes.subject, stage.setup)
+  found = game.write(book => book.take_hint(puzzle, open, setup, may_cost_star)) else return
+  if found is :fact(dog, _) | :question(dog, _, _, _) { notes.study(dog) }
+  if found.sirens() is some(sirens) { stage.arrange(Trial.starting(sirens, puzzle.size())) }
+  @given = (found, @situation)
+}

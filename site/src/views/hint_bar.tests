@@ -1,0 +1,126 @@
+// The cases from the ticket that asked for hints.
+import test_tabs { BrowserTab, css, open_tab, wait }
+import ../playing {
+  Silence, commentary, draw, entries, first_hint, hint_count, hint_shown, next_hint, run_trial,
+  set_up, skim_trial, summary, turn_to,
+}
+import ../sound/speaker { Speaker }
+
+with test_tabs, Speaker = Silence {}
+
+const second_star = "Map it with no wrong guess or hint"
+
+fn goals(tab: BrowserTab) -> List<Text> { tab.texts(css(".scoreboard li")) }
+
+fn sound_and_listen(tab: BrowserTab) {
+  tab.click("Sound the siren")
+  wait(15s)
+}
+
+test "the first hint asks, and the same advice is counted once" {
+  tab = open_tab("/")
+  (screen, saved) = (tab.screen(), tab.stored(:local, "casebooks"))
+  tab.click("Hint")
+  expect hint_shown(tab) == ""
+  tab.click("Cancel")
+  expect tab.screen() == screen and tab.stored(:local, "casebooks") == saved
+  question = "Will Aspen join on beat 1? Explanations: 1 yes, 2 no."
+  expect first_hint(tab) == question
+  wait(5s)
+  expect commentary(tab) == "Siren for Biscuit." and entries(tab).is_empty()
+  expect goals(tab)[1] == "{second_star} (missed)" and hint_count(tab) == "1 hint"
+  expect tab.texts(css(".checker p")) == ["Check when you're ready."]
+  expect next_hint(tab) == question
+  tab.reload()
+  expect next_hint(tab) == question and hint_count(tab) == "1 hint"
+}
+
+test "First Snow is solved by hints alone" {
+  tab = open_tab("/")
+  _ = first_hint(tab)
+  expect commentary(tab) == "Siren for Biscuit."
+  sound_and_listen(tab)
+  expect next_hint(tab) == "Will Aspen join on beat 1? Explanations: 1 yes, 1 no."
+  expect commentary(tab) == "Siren for Cinder."
+  sound_and_listen(tab)
+  expect next_hint(tab) == "Aspen must listen to Cinder." and tab.count(css(".arrow")) == 0
+  tab.click("Aspen listens to Cinder")
+  expect next_hint(tab).starts_with("Will Biscuit join") and summary(tab).starts_with("Biscuit")
+  expect commentary(tab) == "Siren for Aspen."
+  sound_and_listen(tab)
+  for (dog, friend) in [("Biscuit", "Aspen"), ("Cinder", "Denali"), ("Denali", "Cinder")] {
+    expect next_hint(tab) == "{dog} must listen to {friend}."
+    tab.click("{dog} listens to {friend}")
+  }
+
+  expect next_hint(tab) == "Check your map." and hint_count(tab) == "7 hints"
+  tab.click("Check my map")
+  expect tab.is_visible("You solved First Snow in 3 trials, with 7 hints.")
+  expect tab.count(css(".victory .earned")) == 2
+  tab.click("Stay a while")
+  expect not tab.is_visible("Hint") and hint_shown(tab) == "" and hint_count(tab) == "7 hints"
+}
+
+test "a missing friend is named before a mistaken one" {
+  tab = open_tab("/")
+  run_trial(tab, "..S.")
+  draw(tab, "BA")
+  expect first_hint(tab) == "Aspen must listen to Cinder."
+  tab.click("Aspen listens to Cinder")
+  expect hint_shown(tab) == ""
+  expect next_hint(tab) == "Aspen can't listen to Biscuit."
+  tab.click("Aspen listens to Biscuit")
+  expect next_hint(tab) == "Will Biscuit join on beat 1? Explanations: 1 yes, 1 no."
+  expect summary(tab).starts_with("Biscuit") and commentary(tab) == "Siren for Aspen."
+}
+
+test "a hint skips the chorus, and uses what it showed" {
+  tab = open_tab("/?yard=it_takes_two")
+  for letters in ["S...S", "S...."] { skim_trial(tab, letters) }
+  turn_to(tab, "Biscuit")
+  expect first_hint(tab) == "Biscuit must listen to Echo."
+  draw(tab, "EB AB")
+  expect next_hint(tab) == "Will Biscuit join on beat 1? Explanations: 2 yes, 2 no."
+  expect commentary(tab) == "Siren for Cinder and Denali."
+  set_up(tab, "....S")
+  tab.click("Sound the siren")
+  wait(1s)
+  expect tab.is_visible("Skip")
+  expect next_hint(tab) == "Biscuit must need 2." and not tab.is_visible("Skip")
+  wait(15s)
+  expect hint_shown(tab) == "Biscuit must need 2."
+}
+
+test "a hint lets every dog out, and starting over resets the count" {
+  tab = open_tab("/?yard=long_night")
+  tab.click("Take Hazel indoors")
+  expect first_hint(tab) == "Will Aspen join on beat 1? Explanations: 372 yes, 465 no."
+  expect commentary(tab) == "Siren for Biscuit, Cinder, Denali and Echo."
+  turn_to(tab, "Juno")
+  expect next_hint(tab) == "Will Juno join on beat 1? Explanations: 372 yes, 465 no."
+  expect commentary(tab) == "Siren for Aspen, Biscuit, Cinder and Denali."
+  expect hint_count(tab) == "2 hints"
+  for label in ["Yards", "Start The Long Night over", "Erase"] { tab.click(label) }
+  expect hint_count(tab) == "" and hint_shown(tab) == "" and goals(tab)[1] == second_star
+  expect first_hint(tab).starts_with("Will Aspen") and hint_count(tab) == "1 hint"
+}
+
+test "hints on a confirmed map build on the setup, and cost no star" {
+  tab = open_tab("/?yard=the_gossip")
+  draw(tab, "GA AB GB BC GC AD ED FD DE FE BF DF EF EG FG")
+  for (dog, count) in [("Biscuit", 2), ("Denali", 3), ("Echo", 2), ("Fjord", 3), ("Ginger", 2)] {
+    turn_to(tab, dog)
+    tab.click("{dog} needs {count}")
+  }
+
+  tab.click("Check my map")
+  expect next_hint(tab) == "Start Denali." and commentary(tab).starts_with("Siren for Denali. Your")
+  expect next_hint(tab) == "Start Fjord."
+  expect commentary(tab) == "Siren for Denali and Fjord. Your map expects 7 to howl."
+  set_up(tab, ".S..S.I")
+  expect next_hint(tab) == "Start Fjord." and hint_count(tab) == "2 hints"
+  expect commentary(tab) == "Siren for Echo and Fjord. Your map expects 7 to howl."
+  sound_and_listen(tab)
+  expect tab.is_visible("You solved The Gossip in 1 trial, with 2 hints.")
+  expect tab.count(css(".victory .earned")) == 3
+}
