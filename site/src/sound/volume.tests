@@ -1,5 +1,5 @@
 import test_tabs { open_tab, wait }
-import ../playing { Silence, run_trial, set_up }
+import ../playing { Silence, first_hint, run_trial, set_up }
 
 with test_tabs, Speaker = Silence {}
 
@@ -35,4 +35,11 @@ test "muting outlasts a reload, and can be undone" {
   tab.click("Mute")
   tab.click("Siren for Aspen")
   expect noises() == [:yip(0)]
+}
+
+test "a hint gives a dog the siren without a sound" {
+  tab = open_tab("/")
+  _ = first_hint(tab)
+  wait(5s)
+  expect tab.attribute("Siren for Biscuit", "aria-pressed") == "true" and noises().is_empty()
 }
