@@ -35,6 +35,7 @@ main { display: grid; grid-template-columns: minmax(0, 1fr) 27rem; align-items: 
 .panel-head p { margin: 0; font-size: 0.85rem; }
 h2 { margin: 0; font-family: var(--font-heading); }
 
+dialog.confirm h2 { margin-bottom: 1rem; }
 .wide-dialog { width: min(38rem, 100vw - 1rem); max-width: none; }
 .dialog-head { display: flex; align-items: center; justify-content: space-between; }
 

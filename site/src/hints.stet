@@ -47,6 +47,7 @@ task withdraw {
 pub action ask() {
   skip if running
 
+  if stage.book.is_solved(game.puzzle) { return }
   stage.skip()
   if not stage.book.would_hint_cost_star(game.puzzle) {
     give(false)
@@ -70,4 +71,11 @@ fn give(may_cost_star: Bool) {
   if found is :fact(dog, _) | :question(dog, _, _, _) { notes.study(dog) }
   if found.sirens() is some(sirens) { stage.arrange(Trial.starting(sirens, puzzle.size())) }
   @given = (found, @situation)
+  Window.scroll_into_view("hint-bar")
+}
+
+// The first trial makes the timeline taller, which could push the hint off a phone's screen.
+pub fn run_setup() {
+  stage.sound_siren()
+  Window.scroll_into_view("hint-bar")
 }

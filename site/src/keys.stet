@@ -1,18 +1,20 @@
 // The keyboard's shortcuts. Each dog answers to its initial.
 import widgets/shortcuts { Command }
 import ./game
+import ./hints
 import ./huskies { initial, name }
 import ./rules/ear { Dog }
 import ./rules/trial { Role }
 import ./sound/volume
 import ./stage
 
-pub type Order = give(Dog, Role) | sound_siren | skip | clear | mute
+pub type Order = give(Dog, Role) | sound_siren | skip | clear | hint | mute
 
 const general: List<Command<Order>> = [
   Command { id: :sound_siren, label: "Sound the siren", keys: "s" },
   Command { id: :skip, label: "Skip to the end", keys: "escape" },
   Command { id: :clear, label: "Clear the setup", keys: "x" },
+  Command { id: :hint, label: "Hint", keys: "?" },
   Command { id: :mute, label: "Mute", keys: "m" },
 ]
 
@@ -38,6 +40,7 @@ pub fn press(event: KeyEvent) {
     :sound_siren => stage.sound_siren()
     :skip => stage.skip()
     :clear => stage.clear()
+    :hint => hints.ask()
     :mute => volume.toggle_mute()
   }
 }

@@ -44,6 +44,17 @@ pub view Help(on.close) {
         "never with fewer."
       </li>
     </ol>
+    <h3>"Hints"</h3>
+    <p>
+      "If you're stuck, press Hint in your notebook. It works only from what you've heard, and "
+      "tells you something to draw for the open dog, or sets up the trial that best splits its "
+      "explanations. Once your map is confirmed, it picks your starters one at a time. The drawing "
+      "and the siren are left to you."
+    </p>
+    <p>
+      "A hint before your map is confirmed costs the same star as a wrong guess, so you're asked "
+      "first. Later ones cost no star. Each yard counts its hints, but never the same advice twice."
+    </p>
     <div class="wide-only">
       <h3>"Keys"</h3>
       <p class="muted">"Every dog answers to its initial, as Aspen does here."</p>

@@ -2,7 +2,7 @@
 import icons { Icon }
 import ../game
 import ../hints
-import ../huskies { name }
+import ../huskies { name, names }
 import ../rules/hint { Hint }
 import ../stage
 
@@ -11,7 +11,7 @@ pub view HintBar() {
   live count = stage.book.hints.size
 
   if not @is_solved or @count > 0 {
-    <div class="hint-bar" tabindex="-1">
+    <div id="hint-bar" class="hint-bar" tabindex="-1">
       if not @is_solved {
         <button on.click={hints.ask()}><Icon name={icons.lightbulb}/>"Hint"</button>
       }
@@ -20,6 +20,14 @@ pub view HintBar() {
       </p>
       if @count > 0 {
         <span class="hint-count">{@count.with_noun("hint", "hints")}</span>
+      }
+
+      // On a phone the yard is far above, so a hint's setup is named here, and can be run from
+      // here.
+      if hints.standing is some(standing) and standing.sirens() is some(sirens) {
+        <button class="run" on.click={hints.run_setup()}>
+          <Icon name={icons.siren}/>"Sound it for {names(sirens)}"
+        </button>
       }
     </div>
   }

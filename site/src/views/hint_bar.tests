@@ -1,5 +1,4 @@
-// The cases from the ticket that asked for hints.
-import test_tabs { BrowserTab, css, open_tab, wait }
+import test_tabs { BrowserTab, css, open_blank_tab, open_tab, wait }
 import ../playing {
   Silence, commentary, draw, entries, first_hint, hint_count, hint_shown, next_hint, run_trial,
   set_up, skim_trial, summary, turn_to,
@@ -123,4 +122,51 @@ test "hints on a confirmed map build on the setup, and cost no star" {
   sound_and_listen(tab)
   expect tab.is_visible("You solved The Gossip in 1 trial, with 2 hints.")
   expect tab.count(css(".victory .earned")) == 3
+}
+
+test "hints can be taken and run from the keyboard" {
+  tab = open_tab("/")
+  tab.press("?")
+  tab.press("escape")
+  expect hint_count(tab) == ""
+  tab.press_in("Hint", "enter")
+  tab.press_in("Take the hint", "enter")
+  expect tab.is_focused("Hint")
+  tab.press("tab")
+  expect tab.is_focused("Sound it for Biscuit")
+  tab.press("enter")
+  wait(10s)
+
+  // That button has gone with its hint, and the focus is kept beside the next.
+  tab.press("tab")
+  expect entries(tab)[1] == "started" and tab.is_focused("Hint")
+  for key in ["enter", "s", "?"] { tab.press(key) }
+  expect hint_shown(tab) == "Aspen must listen to Cinder." and tab.count(css(".run")) == 0
+}
+
+fn is_on_phone_screen(tab: BrowserTab, selector: Str) -> Bool {
+  box = tab.bounding_box(css(selector))
+  box.y >= 0.0 and box.y + box.height <= 740.0 and not tab.overflows_horizontally(css(selector))
+}
+
+test "on a phone, a hint's trial is run and watched without leaving the notebook" {
+  tab = open_blank_tab()
+  tab.add_touch_screen()
+  tab.resize(360, 740)
+  tab.visit("/?yard=long_night")
+  for label in ["Hint", "Take the hint", "Sound it for Biscuit, Cinder, Denali and Echo"] {
+    tab.tap(label)
+    if label != "Hint" {
+      expect is_on_phone_screen(tab, ".hint-bar") and is_on_phone_screen(tab, ".map")
+    }
+  }
+
+  expect tab.is_visible("Skip") and not tab.overflows_horizontally(css("html"))
+}
+
+test "the help explains hints, and lists their key" {
+  tab = open_tab("/")
+  tab.click("How to play")
+  expect tab.has_text(css("dialog"), "A hint before your map is confirmed costs the same star")
+  expect tab.has_text(css("dl.shortcuts"), "Hint")
 }
