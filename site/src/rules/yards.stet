@@ -54,7 +54,17 @@ pub fn Yard.pack(self) -> Pack {
   if self is :wild(pack, _) { pack } else { :large }
 }
 
+// The number of dogs, which is known without making the yard up.
+pub fn Yard.size(self) -> Size {
+  match self {
+    :trail(stop) => ears_at(stop).size
+    :wild(pack, _) => pack.size
+  }
+}
+
 pub fn Yard.puzzle(self) -> Puzzle {
+  claim result.size() == @size()
+
   // Otherwise its true map couldn't be drawn, or found by trials.
   claim is_playable(result.ears)
 

@@ -3,6 +3,7 @@ import icons { Icon }
 import widgets/dialog
 import ../game
 import ../rules/casebook { Star }
+import ../rules/puzzle { Puzzle }
 import ../rules/wild { Pack }
 import ../rules/yards { Stop, Yard }
 import ../shelf
@@ -21,8 +22,8 @@ pub view Picker(on.close) {
     </header>
     <div class="stops">
       for stop in Stop.all {
-        <StopCard
-          stop={stop}
+        <YardCard
+          yard={:trail(stop)}
           on.choose={
             travel.go_to(:trail(stop))
             on.close()
@@ -47,20 +48,12 @@ pub view Picker(on.close) {
       }
     </div>
     if not shelf.wild_yards.is_empty() {
-      <div class="row visited">
-        <span class="muted">"Go back to"</span>
-        for yard in shelf.wild_yards key yard.key() {
-          <button
-            class="link"
-            on.click={
-              travel.go_to(yard)
-              on.close()
-            }
-          >
-            {yard.title()}
-          </button>
+      <WildYards
+        on.choose={
+          travel.go_to(value)
+          on.close()
         }
-      </div>
+      />
     }
     <footer>
       <button
@@ -86,27 +79,69 @@ action start_over() {
   }
 }
 
-view StopCard(stop: Stop, on.choose) {
-  live yard = Yard.trail(stop)
-  live puzzle = @yard.puzzle()
-  live stars = stage.book_for(@yard, @puzzle).stars(@puzzle)
+// A wild yard has to be made up again to be scored, which takes about 10 ms for ten dogs. So that a
+// long list opens at once, only this many are scored at first, and then one on each frame.
+const scored_at_once = 6
+
+view WildYards(on.choose: Yard) {
+  var scored = scored_at_once
+
+  task score_the_rest {
+    run while @scored < shelf.wild_yards.size
+
+    loop {
+      _ = await Window.next_frame()
+      @scored += 1
+    }
+  }
+
+  <p class="muted visited">"Go back to"</p>
+  <div class="stops">
+    for at, yard in shelf.wild_yards key yard.key() {
+      <YardCard yard={yard} is_scored={at < @scored} on.choose={on.choose(yard)}/>
+    }
+  </div>
+}
+
+data Score { stars: List<Star>, hints: Size }
+
+view YardCard(yard: Yard, is_scored: Bool = true, on.choose) {
+  live puzzle: Puzzle? = if is_scored { yard.puzzle() } else { none }
+  live score: Score? = @puzzle.map(made => {
+    book = stage.book_for(yard, made)
+    Score { stars: book.stars(made), hints: book.hints.size }
+  })
 
   <button
     class="plain stop"
-    aria-label={stop.title}
-    aria-description="{@puzzle.size()} dogs, {@stars.size} of 3 stars"
-    aria-current={if @yard == game.yard { "true" }}
+    aria-label={yard.title()}
+    aria-description={describe(yard, @score)}
+    aria-current={if yard == game.yard { "true" }}
+    aria-busy={not is_scored}
     on.click={on.choose()}
   >
-    <span class="faces">
-      for dog in 0..@puzzle.size() { <Face dog={dog}/> }
-    </span>
-    <b>{stop.title}</b>
-    <span class="score">
-      "{@puzzle.size()} dogs"
-      <span>
-        for star in Star.all { <StarMark is_earned={@stars.has(star)}/> }
+    if yard is :trail(_) {
+      <span class="faces">
+        for dog in 0..yard.size() { <Face dog={dog}/> }
       </span>
+    }
+    <b>{yard.title()}</b>
+    <span class="score">
+      "{yard.size()} dogs"
+      if @score is some(score) {
+        <span>
+          for star in Star.all { <StarMark is_earned={score.stars.has(star)}/> }
+        </span>
+      }
     </span>
+    if @score is some(score) and score.hints > 0 {
+      <span class="score">{score.hints.with_noun("hint", "hints")}</span>
+    }
   </button>
+}
+
+fn describe(yard: Yard, score: Score?) -> Text {
+  known = score else return "{yard.size()} dogs"
+  text = "{yard.size()} dogs, {known.stars.size} of 3 stars"
+  if known.hints == 0 { text } else { "{text}, {known.hints.with_noun("hint", "hints")}" }
 }
