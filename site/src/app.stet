@@ -2,6 +2,7 @@
 import widgets/dialog
 import widgets/tooltips
 import ./game
+import ./hints
 import ./keys
 import ./shelf
 import ./sound/speaker { Speaker, WebSpeaker }
@@ -17,6 +18,11 @@ with Speaker = WebSpeaker {}
 
 // Starting over erases a casebook, even one whose map is confirmed, so the player is always asked.
 claim before shelf.erase(_, _) { dialog.confirm returned true }
+
+// A hint may only cost a star once the player has agreed to that.
+claim before hints.give(may_cost_star) {
+  if may_cost_star { dialog.confirm returned true }
+}
 
 view Page() {
   <div class="app dark" on.keydown={keys.press(event)}>

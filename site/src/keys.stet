@@ -10,13 +10,16 @@ import ./stage
 
 pub type Order = give(Dog, Role) | sound_siren | skip | clear | hint | mute
 
-const general: List<Command<Order>> = [
-  Command { id: :sound_siren, label: "Sound the siren", keys: "s" },
-  Command { id: :skip, label: "Skip to the end", keys: "escape" },
-  Command { id: :clear, label: "Clear the setup", keys: "x" },
-  Command { id: :hint, label: "Hint", keys: "?" },
-  Command { id: :mute, label: "Mute", keys: "m" },
-]
+// As a constant, a list this long stops the page's claims from being proved.
+fn general() -> List<Command<Order>> {
+  [
+    Command { id: :sound_siren, label: "Sound the siren", keys: "s" },
+    Command { id: :skip, label: "Skip to the end", keys: "escape" },
+    Command { id: :clear, label: "Clear the setup", keys: "x" },
+    Command { id: :hint, label: "Hint", keys: "?" },
+    Command { id: :mute, label: "Mute", keys: "m" },
+  ]
+}
 
 fn commands_for(dog: Dog) -> List<Command<Order>> {
   letter = initial(dog).lower_ascii()
@@ -27,9 +30,9 @@ fn commands_for(dog: Dog) -> List<Command<Order>> {
 }
 
 // The help lists the first dog's keys, to stand for them all.
-pub live examples = commands_for(0) + general
+pub live examples = commands_for(0) + general()
 
-live commands = game.dogs.flat_map(commands_for) + general
+live commands = game.dogs.flat_map(commands_for) + general()
 var listener = shortcuts.Listener()
 
 pub fn press(event: KeyEvent) {

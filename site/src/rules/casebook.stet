@@ -1,9 +1,9 @@
 // All that the player has done in one yard. This is what's saved.
 import json { Json }
-import ./clues { Clue, explains_all, fits_all }
+import ./clues { Clue, explains, explains_all, fits_all }
 import ./chorus
 import ./ear { Dog, Ear, Threshold, all_but, all_dogs, is_playable, is_possible }
-import ./hint { Advice, Hint }
+import ./hint { Advice, Hint, is_true_of, is_winning }
 import ./puzzle { Puzzle, raises }
 import ./trial { Trial }
 import ./verdict { Verdict, exposes, is_wrong_guess }
@@ -194,12 +194,105 @@ pub fn Casebook.check(edit self, puzzle: Puzzle) -> Verdict {
 // The hint for a player who has this dog's page open, and this trial set up.
 pub fn Casebook.hint_for(self, puzzle: Puzzle, open: Dog, setup: Trial) -> Hint {
   require @belongs_to(puzzle) and open < @map.size
+  claim @is_confirmed == (result is :start(_, _) | :sound_siren(_))
+
+  // A fact follows from the trials, is true of the real dog, and isn't on the map yet.
+  claim if result is :fact(dog, fact) {
+    dog < @map.size
+      and (every ear: Ear {
+        if is_left(ear, dog, self, puzzle) { is_true_of(fact, ear) }
+      })
+      and not is_true_of(fact, @map[dog])
+      and if is_playable(puzzle.ears) { is_true_of(fact, puzzle.ears[dog]) }
+  }
+
+  // A question's trial rules out an explanation, whatever the dog does.
+  claim if result is :question(dog, sirens, _, _) {
+    every trial: Trial {
+      if trial.starts_just(sirens, puzzle.size()) {
+        any ear: Ear {
+          is_left(ear, dog, self, puzzle)
+            and not explains(ear, dog, trial, chorus.run(puzzle.ears, trial))
+        }
+      }
+    }
+  }
+
+  // Nobody is sent to check a wrong map, or to sound sirens that miss the target.
+  claim if result is :check_map and is_playable(puzzle.ears) { @map == puzzle.ears }
+  claim if result is :sound_siren(sirens) { is_winning(sirens, puzzle.ears, puzzle.target()) }
+  claim if result is :start(dog, _) {
+    any starters: List<Dog> {
+      starters.has(dog) and is_winning(starters, puzzle.ears, puzzle.target())
+    }
+  }
 
   if @is_confirmed {
     return hint.about_starters(@map, puzzle.target(), setup.dogs_with(:siren))
   }
 
-  hint.about_map(@map, @explanations_by_dog(puzzle), open)
+  left = @explanations_by_dog(puzzle)
+  found = hint.about_map(@map, left, open)
+  if found is :question(dog, sirens, _, _) {
+    prove every trial: Trial {
+      if trial.starts_just(sirens, puzzle.size()) {
+        any ear in left[dog] {
+          not explains(ear, dog, trial, chorus.run(puzzle.ears, trial))
+        }
+      }
+    } by {
+      hint.question_rules_one_out(puzzle.ears, left[dog], dog, sirens, trial)
+    }
+  }
+
+  found
+}
+
+// Two yards that have given the same evidence give the same hint: the same choruses, the same most
+// friends that a dog has, the same target, and the same answer on whether the map is true.
+pub proof fn same_evidence_same_hint(
+  book: Casebook,
+  one: Puzzle,
+  other: Puzzle,
+  open: Dog,
+  setup: Trial,
+) {
+  require book.belongs_to(one) and book.belongs_to(other) and open < book.map.size
+  require one.max_friends() == other.max_friends() and one.target() == other.target()
+  require every trial in book.trials {
+    chorus.run(one.ears, trial) == chorus.run(other.ears, trial)
+  }
+
+  claim if book.hint_for(one, open, setup) returns first
+      and book.hint_for(other, open, setup) returns second {
+    first == second
+  }
+
+  prove every dog in all_dogs(book.map.size) {
+    if book.explanations_of(dog, one) returns first
+        and book.explanations_of(dog, other) returns second {
+      identical(first, second)
+    }
+  } by {
+    flat_map_same(
+      book.trials,
+      trial => clues.clues_in(trial, chorus.run(one.ears, trial), dog),
+      book.trials,
+      trial => clues.clues_in(trial, chorus.run(other.ears, trial), dog),
+    )
+  }
+
+  prove if book.explanations_by_dog(one) returns first
+      and book.explanations_by_dog(other) returns second {
+    identical(first, second)
+  }
+}
+
+// Whether the player could still believe that the dog has this ear.
+spec fn is_left(ear: Ear, dog: Dog, book: Casebook, puzzle: Puzzle) -> Bool {
+  is_possible(ear, dog, puzzle.size())
+    and ear.friends.size <= puzzle.max_friends()
+    and explains_all(ear, dog, puzzle.ears, book.trials)
 }
 
 // Whether the next hint would lose a star that could still be won.
@@ -220,6 +313,21 @@ pub fn Casebook.take_hint(
   may_cost_star: Bool,
 ) -> Hint? {
   require @belongs_to(puzzle) and open < @map.size
+  claim self == Casebook { ..old self, hints: @hints }
+  claim (result is none)
+    == (old @is_solved(puzzle) or (not may_cost_star and old @would_hint_cost_star(puzzle)))
+  claim if result is some(found) { found == (old self).hint_for(puzzle, open, setup) }
+
+  // Advice is counted just when it's given for the first time.
+  claim if result is some(found) and found.advice() is some(advice) and not old @hints.has(advice) {
+    @hints == old @hints + [advice]
+  } else {
+    @hints == old @hints
+  }
+
+  // The second star is never lost without a yes, and never survives a hint about the map.
+  claim if not may_cost_star { @is_unaided() == old @is_unaided() }
+  claim if result is some(:fact(_, _) | :question(_, _, _, _)) { not @is_unaided() }
 
   if @is_solved(puzzle) or (not may_cost_star and @would_hint_cost_star(puzzle)) { return none }
   found = @hint_for(puzzle, open, setup)
@@ -320,6 +428,13 @@ pub fn Casebook.explanations_of(self, dog: Dog, puzzle: Puzzle) -> List<Ear> {
 }
 
 fn Casebook.explanations_by_dog(self, puzzle: Puzzle) -> List<List<Ear>> {
+  claim result.size == puzzle.size()
+  claim every dog, left in result {
+    left.all_distinct(ear => ear)
+      and (every ear: Ear { left.has(ear) == is_left(ear, dog, self, puzzle) })
+      and if is_playable(puzzle.ears) { left.has(puzzle.ears[dog]) }
+  }
+
   all_dogs(puzzle.size()).map(dog => @explanations_of(dog, puzzle))
 }
 

@@ -1,10 +1,11 @@
 // Chooses a hint. Nothing here is given the real yard, so it can't let slip what the player has no
 // way to know.
 import json { Json }
-import ./clues { is_group }
-import ./ear { Dog, Ear, Threshold, all_but, all_dogs }
+import ./chorus
+import ./clues { explains, is_group }
+import ./ear { Dog, Ear, Threshold, all_but, all_dogs, is_possible }
 import ./puzzle { raises }
-import ./telling { joins }
+import ./telling { joins, telling_group }
 import ./trial { Trial }
 
 // Something that's true of a dog's ear.
@@ -65,12 +66,35 @@ pub spec fn is_worth_saying(fact: Fact, drawn: Ear, left: [Ear]) -> Bool {
     and if fact is :needs(threshold) { threshold <= drawn.friends.size }
 }
 
+spec fn are_explanations(left: [Ear], dog: Dog, size: Int) -> Bool {
+  left.all_distinct(ear => ear) and every ear in left { is_possible(ear, dog, size) }
+}
+
+// How far these sirens are from splitting the explanations in half.
+spec fn imbalance(left: [Ear], sirens: [Dog]) -> Int {
+  (2 * left.count(ear => joins(ear, sirens)) - left.size).abs()
+}
+
 // `left` has the explanations that are left for each dog.
 pub fn about_map(map: [Ear], left: [List<Ear>], open: Dog) -> Hint {
   require open < map.size and left.size == map.size
+  proved require every dog, ears in left { are_explanations(ears, dog, map.size) }
+  claim (result is :check_map) == are_all_settled(map, left)
+  claim match result {
+    :fact(dog, fact) => dog < map.size and is_worth_saying(fact, map[dog], left[dog])
+    :question(dog, sirens, yes, no) => dog < map.size
+      and is_group(sirens, all_but(dog, map.size), map.size)
+      and yes == left[dog].count(ear => joins(ear, sirens))
+      and yes + no == left[dog].size
+      and yes > 0
+      and no > 0
+    :check_map => true
+    :start(_, _) | :sound_siren(_) => false
+  }
 
   dog = dog_in_doubt(map, left, open) else return :check_map
   if fact_to_draw(map[dog], left[dog]) is some(fact) { return :fact(dog, fact) }
+  proof last_explanation_can_be_drawn(map[dog], left[dog])
   sirens = evenest_split(left[dog], dog, map.size)
   yes = count_joining(left[dog], sirens)
   :question(dog, sirens, yes, left[dog].size - yes)
@@ -86,6 +110,7 @@ fn dog_in_doubt(map: [Ear], left: [List<Ear>], open: Dog) -> Dog? {
 
 pub fn are_all_settled(map: [Ear], left: [List<Ear>]) -> Bool {
   require left.size == map.size
+  claim result == every dog, drawn in map { left[dog].size == 1 and left[dog][0] == drawn }
 
   all_dogs(map.size).all(dog => is_settled(map[dog], left[dog]))
 }
@@ -112,9 +137,47 @@ fn fact_to_draw(drawn: Ear, left: [Ear]) -> Fact? {
   none
 }
 
+// So a dog that needs no more trials always has a fact to draw, until it's settled.
+proof fn last_explanation_can_be_drawn(drawn: Ear, left: [Ear]) {
+  require every ear in left { ear.threshold <= ear.friends.size }
+  require every fact: Fact { not is_worth_saying(fact, drawn, left) }
+  claim if left.size == 1 { left[0] == drawn }
+
+  if left.size == 1 {
+    prove every friend in left[0].friends {
+      not is_worth_saying(:listens_to(friend), drawn, left) and drawn.friends.has(friend)
+    }
+
+    prove every friend in drawn.friends {
+      not is_worth_saying(:ignores(friend), drawn, left) and left[0].friends.has(friend)
+    }
+
+    same_members_sorted(drawn.friends, left[0].friends, (a, b) => a < b)
+    prove not is_worth_saying(:needs(left[0].threshold), drawn, left)
+  }
+}
+
 // Ties go to the smaller group, and then to the alphabetically first.
 fn evenest_split(left: [Ear], dog: Dog, size: Size) -> List<Dog> {
-  groups = clues.groups_of(all_but(dog, size), size)
+  proved require left.size > 1 and are_explanations(left, dog, size)
+  claim is_group(result, all_but(dog, size), size)
+  claim every group: List<Dog> {
+    if is_group(group, all_but(dog, size), size) {
+      imbalance(left, result) <= imbalance(left, group)
+    }
+  }
+
+  claim 0 < left.count(ear => joins(ear, result)) < left.size
+
+  others = all_but(dog, size)
+
+  // Some group tells the first two apart, so the evenest can't leave them all on one side.
+  spec telling = telling_group(left[0], left[1])
+  prove is_group(telling, others, size) by { pigeonhole_in_range(telling, other => other, 0, size) }
+
+  prove imbalance(left, telling) < left.size
+
+  groups = clues.groups_of(others, size)
   groups.min_by(
     group => ((2 * count_joining(left, group) - left.size).abs(), group.size, group[..])
   ) else panic("there's always the empty group")
@@ -126,9 +189,54 @@ fn count_joining(left: [Ear], sirens: [Dog]) -> Size {
   left.count(ear => ear.friends.count(friend => sirens.has(friend)) >= ear.threshold)
 }
 
+// Whichever way the dog goes in a question's trial, one of its explanations had it go the other.
+pub proof fn question_rules_one_out(
+  ears: [Ear],
+  left: [Ear],
+  dog: Dog,
+  sirens: [Dog],
+  trial: Trial,
+) {
+  require dog < ears.size and is_group(sirens, all_but(dog, ears.size), ears.size)
+  require trial.starts_just(sirens, ears.size)
+  require 0 < left.count(ear => joins(ear, sirens)) < left.size
+  claim any ear in left { not explains(ear, dog, trial, chorus.run(ears, trial)) }
+
+  heard = chorus.run(ears, trial)
+  prove every other: Dog {
+    sirens.has(other) == (other < ears.size and heard.entries[other] is some(at) and at <= 0)
+  } by {
+    if other < ears.size {
+      prove chorus.friends_heard(ears[other], heard.entries, -1) == 0
+    }
+  }
+
+  prove every ear in left {
+    (chorus.friends_heard(ear, heard.entries, 0) >= ear.threshold) == joins(ear, sirens)
+  }
+}
+
+// Whether these starters raise the yard, and meet the target.
+pub spec fn is_winning(starters: [Dog], ears: [Ear], target: Int) -> Bool {
+  is_group(starters, all_dogs(ears.size), target)
+    and raises(ears, Trial.starting(starters, ears.size))
+}
+
 // `map` has been confirmed, `target` is the fewest starters that raise it, and `sirens` are the
 // dogs that have one now.
 pub fn about_starters(map: [Ear], target: Size, sirens: [Dog]) -> Hint {
+  claim match result {
+    :start(dog, kept) => not sirens.has(dog)
+      and (every other in kept { other == dog or sirens.has(other) })
+      and any starters: List<Dog> {
+        is_winning(starters, map, target) and starters.has(dog) and every other: Dog {
+          kept.has(other) == (starters.has(other) and (other == dog or sirens.has(other)))
+        }
+      }
+    :sound_siren(kept) => is_winning(kept, map, target) and every dog in kept { sirens.has(dog) }
+    :fact(_, _) | :question(_, _, _, _) | :check_map => false
+  }
+
   starters = nearest_starters(map, target, sirens)
   missing = starters.first_where(dog => not sirens.has(dog)) else return :sound_siren(starters)
   :start(missing, starters.filter(dog => dog == missing or sirens.has(dog)))
@@ -136,8 +244,21 @@ pub fn about_starters(map: [Ear], target: Size, sirens: [Dog]) -> Hint {
 
 // Of the sets that meet the target, the alphabetically first of those that share the most sirens.
 fn nearest_starters(map: [Ear], target: Size, sirens: [Dog]) -> List<Dog> {
+  claim is_winning(result, map, target)
+  claim every other: List<Dog> {
+    if Trial.starting(other, map.size) returns _ and is_winning(other, map, target) {
+      other.count(dog => sirens.has(dog)) <= result.count(dog => sirens.has(dog))
+    }
+  }
+
   groups = clues.groups_of(all_dogs(map.size), target)
   enough = groups.filter(group => raises(map, Trial.starting(group, map.size)))
+  prove every other: List<Dog> {
+    if Trial.starting(other, map.size) returns _ and is_winning(other, map, target) {
+      groups.has(other) and enough.has(other)
+    }
+  }
+
   enough.min_by(group => (-group.count(dog => sirens.has(dog)), group[..]))
     else panic("the target can always be met")
 }

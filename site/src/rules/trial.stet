@@ -14,13 +14,16 @@ pub fn Trial.quiet(size: Size) -> Trial { Trial { roles: List.filled(size, Role.
 
 // A trial in which every dog is outside, and just these have the siren.
 pub fn Trial.starting(starters: [Dog], size: Size) -> Trial {
-  claim result.roles.size == size
-  claim every dog, role in result.roles {
-    role == if starters.has(dog) { Role.siren } else { Role.listening }
-  }
+  claim result.starts_just(starters, size)
 
   Trial {
     roles: List.filled_by(size, dog => if starters.has(dog) { Role.siren } else { Role.listening }),
+  }
+}
+
+pub spec fn Trial.starts_just(self, starters: [Dog], size: Int) -> Bool {
+  @roles.size == size and every dog, role in @roles {
+    role == if starters.has(dog) { Role.siren } else { Role.listening }
   }
 }
 
