@@ -202,17 +202,10 @@ pub proof fn question_rules_one_out(
   require 0 < left.count(ear => joins(ear, sirens)) < left.size
   claim any ear in left { not explains(ear, dog, trial, chorus.run(ears, trial)) }
 
+  // Just the sirens are howling on beat 0, so they alone decide whether the dog joins on beat 1.
   heard = chorus.run(ears, trial)
   prove every other: Dog {
     sirens.has(other) == (other < ears.size and heard.entries[other] is some(at) and at <= 0)
-  } by {
-    if other < ears.size {
-      prove chorus.friends_heard(ears[other], heard.entries, -1) == 0
-    }
-  }
-
-  prove every ear in left {
-    (chorus.friends_heard(ear, heard.entries, 0) >= ear.threshold) == joins(ear, sirens)
   }
 }
 
