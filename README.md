@@ -16,7 +16,9 @@ It's written in Stet, whose pages are experimental. It has only been tried in Ch
 2. **Draw.** On your map, drag from a friend to the dog that it sets off, or use the buttons on that dog's page. Say how many friends it needs. Its page lines up its clues, and marks any that your map can't explain.
 3. **Check your map,** and **raise the yard** with the target number of starters, in either order.
 
-There are six yards of 4 to 10 dogs, and wild ones that are made up from a seed and can be shared by their address. Your work is saved in the browser, and the list of yards leads back to every wild one that you've begun. The game can be played with the sound off, or by keyboard alone.
+If you're stuck, press **Hint** in the notebook, or the `?` key.
+
+There are six yards of 4 to 10 dogs, and wild ones that are made up from a seed and can be shared by their address. Your work is saved in the browser, and the list of yards leads back to every wild one that you've begun, with its number of dogs and its stars. The game can be played with the sound off, or by keyboard alone.
 
 ## Its rules
 
@@ -31,7 +33,7 @@ The brief left these open, so they were decided here.
 
 ## Hints
 
-The notebook has a Hint button until the yard is solved. It first skips any chorus that's playing, and it never draws on the map or sounds the siren.
+The notebook has a Hint button until the yard is solved. It first skips any chorus that's playing, and it never draws on the map or sounds the siren. A hint that sets up sirens has a button beside it that names them and sounds them, since on a phone the yard is far above.
 
 These must always hold:
 
@@ -89,22 +91,33 @@ These hold for every yard and every trial.
 
 **The casebook and its stars**
 
-- The map's two stars need a confirmed map, and one of them needs no wrong guess as well. The third is earned exactly when one of your trials raised the yard and no trial could with fewer starters.
+- The map's two stars need a confirmed map, and one of them needs no wrong guess and no counted hint before that as well. The third is earned exactly when one of your trials raised the yard and no trial could with fewer starters.
 - A trial that's recorded is in the book afterward. Drawing a friendship or setting a threshold does so for that dog, and leaves the others alone. Drawing only changes a threshold that can no longer be met.
-- No method that edits a `Casebook` changes a confirmed map, takes a star away, loses or reorders a trial, logs one twice, or makes the book unfit for its yard. Only a check confirms a map or counts a wrong guess. These claims are on the type, so a method that's added later has to keep them.
+- No method that edits a `Casebook` changes a confirmed map, takes a star away, loses or reorders a trial, logs one twice, or makes the book unfit for its yard. Only a check confirms a map or counts a wrong guess, and only taking a hint changes the count of hints. These claims are on the type, so a method that's added later has to keep them.
 - The page starts a yard over only after you've said yes. Saving a move leaves every other yard's book alone, and every wild yard that has a book is listed.
+
+**Hints**
+
+- Two yards give the same hint if they've given the same chorus in each of your trials, and you've been told the same of them: the most friends that a dog has, the target, and whether your map is confirmed.
+- A fact that a hint states is true of the real dog and of every explanation that's left, and isn't on your map yet.
+- A trial that a hint sets up before the map is confirmed rules out at least one explanation.
+- "Check your map." is only said of the true map. A dog that you're told to start is in a set that raises the yard within the target, and "Sound the siren." is only said of such a set.
+- Taking a hint changes nothing in the book but its hints, and takes away no star. Advice is counted just when it's new.
+- A hint that states a fact or asks about beat 1 always loses the second star. While that's at stake, the page gives no such hint until you've said yes. A hint is refused only then, or when the yard is solved.
 
 **Where the proofs stop**
 
 - They're about the rules' answers. That the page passes the right yard, dog and trial, and shows and saves what comes back, is only tested.
-- Code could replace a whole casebook without calling its methods. So it's checked on every move that the new book loses no trial, star or confirmed map, and no count of wrong guesses. Starting over skips that check, and so would new code that wrote to the storage itself.
-- Saved work is tested as it's read, and ignored unless it fits the yard, so a wrong map can't pass as confirmed. Someone who edits it by hand can still add trials or erase wrong guesses.
+- Code could replace a whole casebook without calling its methods. So it's checked on every move that the new book loses no trial, star, hint or confirmed map, and no count of wrong guesses. Starting over skips that check, and so would new code that wrote to the storage itself.
+- Saved work is tested as it's read, and ignored unless it fits the yard, so a wrong map can't pass as confirmed. Someone who edits it by hand can still add trials or erase wrong guesses and hints. A tab that's still running the release before hints drops them too, when it saves.
 - That a dog, a trial or a book belongs to the yard that it's used with is checked on every call.
 
 ## What's only tested
 
 - All that the page shows and does, including the timeline, dragging, saving, and two tabs at once.
 - That nothing gives away a chorus that's still playing. package.stet lets only the stage read a saved book.
+- That there's always a hint to give, and that doing as they say ends with the yard solved. Each step is proved to be a sound one, and the whole way is played on generated yards of up to six dogs, the trail's six, and a wild one of each pack.
+- Which hint comes first: the dog, the order of the facts, the evenest trial and its two numbers, the nearest set of starters, and the ties. They're compared with a slow model. Which advice counts as the same, and when a hint is withdrawn, are tested by example.
 - That no clue is shown which another implies, and their order.
 - That yards don't change. The six are pinned friend by friend, and so are 43 seeds of each pack. One page test opens saved work in a wild yard, on the JavaScript that players get.
 - Which sounds are asked for, and in what order.
@@ -117,7 +130,7 @@ It's all in site/src, apart from the sound's script in test/.
 | Where | What |
 |-|-|
 | rules/ | The game, with no vars or views. Begin with chorus.stet. laws.stet and telling.stet are only proofs, and yards.stet has spoilers |
-| game, stage, notes, travel, shelf, keys | The open yard, the trial that's playing, the map, moving between yards, saving and shortcuts |
+| game, stage, notes, hints, travel, shelf, keys | The open yard, the trial that's playing, the map, asking for a hint, moving between yards, saving and shortcuts |
 | sound/ | The voices, and the Web Audio synthesizer, behind a port that tests can listen to |
 | views/ | What's drawn, with a style sheet beside each file that needs one |
 

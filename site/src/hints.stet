@@ -54,7 +54,7 @@ pub action ask() {
     return
   }
 
-  detail = "You'll miss this yard's second star, “Map it with no wrong guess or hint”. More hints cost nothing."
+  detail = "You'll miss this yard's second star, “Map it with no wrong guess or hint”. Later hints cost no star."
   if await dialog.confirm(
     "Take a hint?",
     detail: detail,
