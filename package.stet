@@ -10,4 +10,7 @@ limits site
   // A saved book has the trial that's still playing. The rest of the page reads stage's books.
   only site/src/stage may use site/src/shelf.book
 
+  // A hint can cost a star, and app.stet claims that this file asks first.
+  only site/src/hints may use site/src/rules/casebook.Casebook.take_hint
+
 ui site/

@@ -298,6 +298,7 @@ spec fn is_left(ear: Ear, dog: Dog, book: Casebook, puzzle: Puzzle) -> Bool {
 // Whether the next hint would lose a star that could still be won.
 pub fn Casebook.would_hint_cost_star(self, puzzle: Puzzle) -> Bool {
   require @belongs_to(puzzle)
+  claim if result { not @is_confirmed and @is_unaided() }
 
   not @is_confirmed
     and @is_unaided()
@@ -337,6 +338,9 @@ pub fn Casebook.take_hint(
 
 // Whether the map has been drawn with no wrong guess or hint, so far.
 pub fn Casebook.is_unaided(self) -> Bool {
+  claim result
+    == (@failed_checks == 0 and every advice in @hints { advice is :start(_) | :sound_siren })
+
   @failed_checks == 0 and not @hints.any(advice => advice.is_about_map())
 }
 
