@@ -31,6 +31,16 @@ The brief left these open, so they were decided here.
 - A check is a wrong guess only if the map is complete, fits all your trials, gives no dog more friends than you were told, and is still wrong. You're then shown a trial that catches it out. A map that's confirmed is locked, until you start the yard over.
 - A yard never changes, since links and saved work know it only by its name. A new yard needs a new name.
 
+## The timeline
+
+A trial's timeline has a column for the siren, and one for each beat up to the last on which a dog joined, but never fewer than three. They share its whole width equally. A howl runs from its own beat to the end of the last, and no grid line crosses the words "stayed quiet". The height of the rows depends only on the number of dogs, so the panel stays the same size from trial to trial.
+
+These must always hold:
+
+- Every entry sits in the column of its own beat, and none is cut off.
+- The same trial has the same timeline, however you come to it.
+- Nothing gives away a chorus that's still playing. So while one plays, even for a second time, its timeline is fitted to the beats heard so far. It begins with three columns, and gains one as each beat after 2 sounds.
+
 ## Hints
 
 The notebook has a Hint button until the yard is solved. It first skips any chorus that's playing, and it never draws on the map or sounds the siren. A hint that sets up sirens has a button beside it that names them and sounds them, since on a phone the yard is far above.
