@@ -35,8 +35,8 @@ test "each howl is drawn from its own beat to the end of the chorus" {
   for (line, from) in [(1, 1), (2, 2), (3, 0)] {
     track = tab.bounding_box(css("li:nth-child({line}) .track"))
     howl = tab.bounding_box(css("li:nth-child({line}) .howl"))
-    expect ((howl.x - track.x) / track.width * 4.0).round() == F64(from)
-    expect (howl.width / track.width * 4.0).round() == F64(3 - from)
+    expect ((howl.x - track.x) / track.width * 3.0).round() == F64(from)
+    expect (howl.width / track.width * 3.0).round() == F64(3 - from)
   }
 }
 

@@ -8,7 +8,7 @@
 .ruler .now { background: var(--muted); color: #fff; font-weight: 700; }
 
 ul { margin: 0; padding: 0; list-style: none; }
-li { display: grid; grid-template-columns: var(--names) minmax(0, 1fr); height: clamp(1.38rem, 12rem / var(--beats), 2.4rem); }
+li { display: grid; grid-template-columns: var(--names) minmax(0, 1fr); height: clamp(1.38rem, 12rem / var(--dogs), 2.4rem); }
 .who { display: flex; align-items: center; gap: 0.4rem; color: var(--voice); font-size: 0.87rem; font-weight: 600; }
 .who > :global(.face) { width: 1.3rem; height: 1.3rem; }
 

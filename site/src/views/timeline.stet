@@ -3,6 +3,7 @@ import icons { Icon }
 import ../game
 import ../huskies { husky, name }
 import ../rules/chorus { Chorus }
+import ../rules/columns
 import ../rules/ear { Dog }
 import ../rules/trial { Role, Trial }
 import ../sound/voices { voice }
@@ -21,10 +22,12 @@ pub view Timeline() {
 }
 
 view Score(trial: Trial, heard: Chorus) {
-  // There's a column for the longest possible chorus, so the grid doesn't give away the ending.
-  <div class="timeline" style.--beats={game.puzzle.size()}>
+  // Only what's been heard gets a column, so the grid doesn't give away the ending.
+  column_count = columns.count_for(heard)
+
+  <div class="timeline" style.--beats={column_count} style.--dogs={game.puzzle.size()}>
     <div class="ruler" aria-hidden="true">
-      for beat in 0..game.puzzle.size() {
+      for beat in 0..column_count {
         <span class.now={stage.beat == beat}>
           if beat == 0 { "Siren" } else { "{beat}" }
         </span>

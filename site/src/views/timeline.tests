@@ -1,0 +1,96 @@
+import test_tabs { BoundingBox, BrowserTab, css, open_tab }
+import ../playing { Silence, entries, skim_trial }
+import ../sound/speaker { Speaker }
+
+with test_tabs, Speaker = Silence {}
+
+// Four trials in The Long Night.
+const to_beat_3 = ".SSSS....."
+const to_beat_1 = ".SSSS..I.."
+const unanswered = "S........."
+const to_beat_5 = "S..S..S..."
+
+fn ruler(tab: BrowserTab) -> Text { tab.texts(css(".ruler > span")).join(" ") }
+
+fn is_near(a: F64, b: F64) -> Bool { (a - b).abs() < 0.5 }
+
+// The columns that a box fills from edge to edge, with a "#" for each and a "." for the others.
+fn filled(box: BoundingBox, track: BoundingBox, count: Int) -> Text {
+  edges = List.filled_by(count + 1, at => track.x + track.width * F64(at) / F64(count))
+  from = edges.find_where(x => is_near(x, box.x)) else return "begins inside a column"
+  to = edges.find_where(x => is_near(x, box.x + box.width)) else return "ends inside a column"
+  ".".repeat(from) + "#".repeat(to - from) + ".".repeat(count - to)
+}
+
+// Each dog's howl as it's laid out, or else the words on its row. This also checks that the
+// ruler's columns are equal, and share the whole track.
+fn picture(tab: BrowserTab) -> List<Text> {
+  tracks = tab.bounding_boxes(css(".track"))
+  labels = tab.bounding_boxes(css(".ruler > span"))
+  for at, label in labels {
+    expect filled(label, tracks[0], labels.size)
+      == ".".repeat(at) + "#" + ".".repeat(labels.size - at - 1)
+  }
+
+  var rows = entries(tab)
+  for dog, track in tracks {
+    howl = css("li:nth-child({dog + 1}) .howl")
+    if tab.count(howl) > 0 {
+      rows[dog] = filled(tab.bounding_box(howl), track, labels.size)
+    }
+  }
+
+  rows
+}
+
+test "there's a column for the siren, and for each beat on which a dog joined" {
+  tab = open_tab("/?yard=long_night")
+  skim_trial(tab, to_beat_3)
+  expect ruler(tab) == "Siren 1 2 3"
+  expect picture(tab) == [
+    "stayed quiet", "####", "####", "####", "####", "..##", "stayed quiet", ".###", ".###", "...#",
+  ]
+}
+
+test "a chorus that's over by beat 1 has an empty third column" {
+  tab = open_tab("/?yard=long_night")
+  skim_trial(tab, to_beat_1)
+  expect ruler(tab) == "Siren 1 2"
+  expect picture(tab) == [
+    "stayed quiet", "##.", "##.", "##.", "##.", "stayed quiet", "stayed quiet", "indoors", ".#.",
+    "stayed quiet",
+  ]
+  hatching = tab.bounding_box(css("li:nth-child(8) .track.indoors"))
+  expect filled(hatching, tab.bounding_box(css(".ruler")), 3) == "###"
+}
+
+test "a starter that nobody joins fills the first of three columns" {
+  tab = open_tab("/?yard=long_night")
+  skim_trial(tab, unanswered)
+  expect ruler(tab) == "Siren 1 2"
+  rows = picture(tab)
+  expect rows[0] == "#.." and rows.count(row => row == "stayed quiet") == 9
+}
+
+test "a long chorus fits a phone" {
+  tab = open_tab("/?yard=long_night")
+  tab.resize(360, 740)
+  skim_trial(tab, to_beat_5)
+  expect ruler(tab) == "Siren 1 2 3 4 5"
+  expect picture(tab) == [
+    "######", "..####", ".#####", "######", "...###", "....##", "######", "...###", "..####",
+    ".....#",
+  ]
+
+  // Each label keeps inside its own column, and so does each entry's number.
+  for part in ["html", ".timeline", ".ruler > span", ".howl"] {
+    expect not tab.overflows_horizontally(css(part))
+  }
+}
+
+test "the longest chorus that a yard can have has a column for each dog" {
+  tab = open_tab("/?yard=it_takes_two")
+  skim_trial(tab, "...S.")
+  expect ruler(tab) == "Siren 1 2 3 4"
+  expect picture(tab) == [".####", "...##", "....#", "#####", "..###"]
+}
