@@ -1,6 +1,7 @@
-import test_tabs { BoundingBox, BrowserTab, css, open_tab }
-import ../playing { Silence, entries, skim_trial }
+import test_tabs { BoundingBox, BrowserTab, css, open_tab, wait }
+import ../playing { Silence, draw, entries, first_hint, set_up, skim_trial }
 import ../sound/speaker { Speaker }
+import ../stage { beat_length }
 
 with test_tabs, Speaker = Silence {}
 
@@ -93,4 +94,83 @@ test "the longest chorus that a yard can have has a column for each dog" {
   skim_trial(tab, "...S.")
   expect ruler(tab) == "Siren 1 2 3 4"
   expect picture(tab) == [".####", "...##", "....#", "#####", "..###"]
+}
+
+test "the panel keeps its size, whichever trial is brought back and however" {
+  set_time_limit(2m)
+  tab = open_tab("/?yard=long_night")
+  var pictures = List<List<Text>>()
+  for letters in [to_beat_3, to_beat_1, unanswered, to_beat_5] {
+    skim_trial(tab, letters)
+    pictures.push(picture(tab))
+  }
+
+  panel = css("section[aria-label=Trials]")
+  size = tab.bounding_box(panel)
+  expect ruler(tab) == "Siren 1 2 3 4 5"
+  for (at, labels) in [(2, "Siren 1 2"), (1, "Siren 1 2"), (0, "Siren 1 2 3")] {
+    tab.click("Earlier trial")
+    expect ruler(tab) == labels and picture(tab) == pictures[at]
+    now = tab.bounding_box(panel)
+    expect is_near(now.height, size.height) and is_near(now.width, size.width)
+  }
+
+  tab.click("Logbook")
+  tab.click("Trial 2")
+  expect ruler(tab) == "Siren 1 2" and picture(tab) == pictures[1]
+  tab.reload()
+  expect tab.is_visible("Trial 4 of 4")
+  expect ruler(tab) == "Siren 1 2 3 4 5" and picture(tab) == pictures[3]
+}
+
+test "the height of a row goes by the number of dogs" {
+  (yard, height) = each(("first_snow", 38.4), ("old_hands", 24.0), ("long_night", 22.1))
+  tab = open_tab("/?yard={yard}")
+  skim_trial(tab, "S")
+  expect tab.bounding_boxes(css(".track")).all(row => is_near(row.height, height))
+}
+
+test "the trial that catches out a wrong guess is fitted too" {
+  tab = open_tab("/")
+  draw(tab, "CA CD DB DC")
+  tab.click("Check my map")
+  tab.click("Skip")
+  expect ruler(tab) == "Siren 1 2"
+  expect picture(tab) == ["##.", ".#.", "indoors", "indoors"]
+}
+
+test "so is an old trial that a check goes back to" {
+  tab = open_tab("/?yard=it_takes_two")
+  for letters in ["...S.", ".S..."] { skim_trial(tab, letters) }
+  expect ruler(tab) == "Siren 1 2"
+  draw(tab, "DA AB AC AD AE")
+  tab.click("Check my map")
+  expect tab.is_visible("Trial 1 of 2") and ruler(tab) == "Siren 1 2 3 4"
+}
+
+test "so is a trial that's sounded from a hint" {
+  tab = open_tab("/?yard=long_night")
+  _ = first_hint(tab)
+  tab.click("Sound it for Biscuit, Cinder, Denali and Echo")
+  expect ruler(tab) == "Siren 1 2"
+  wait(10s)
+  expect ruler(tab) == "Siren 1 2 3"
+}
+
+test "a column comes with its beat, so the ruler doesn't give away the ending" {
+  tab = open_tab("/?yard=long_night")
+  is_replay = each(false, true)
+  if is_replay { skim_trial(tab, to_beat_5) } else { set_up(tab, to_beat_5) }
+  tab.click("Sound the siren")
+  wait(beat_length / 2)
+  for (labels, now) in [
+    ("Siren 1 2", ""), ("Siren 1 2", "Siren"), ("Siren 1 2", "1"), ("Siren 1 2", "2"),
+    ("Siren 1 2 3", "3"), ("Siren 1 2 3 4", "4"), ("Siren 1 2 3 4 5", "5"),
+  ] {
+    expect ruler(tab) == labels and tab.texts(css(".ruler .now")).join("") == now
+    wait(beat_length)
+  }
+
+  wait(5s)
+  expect ruler(tab) == "Siren 1 2 3 4 5" and not tab.is_visible("Skip")
 }
