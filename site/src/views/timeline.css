@@ -14,11 +14,16 @@ li { display: grid; grid-template-columns: var(--names) minmax(0, 1fr); height: 
 
 .track {
   align-items: center;
-  background: linear-gradient(90deg, var(--border) 1px, transparent 0) 0 0 / calc(100% / var(--beats));
+
+  /* A tile is a hair wider than its column. If it rounded down, another would begin at the far edge. */
+  background: linear-gradient(90deg, var(--border) 1px, transparent 0) 0 0 / calc(100% / var(--beats) + 0.05px);
 }
 
 .track.indoors { background: repeating-linear-gradient(-45deg, var(--muted) 0 2px, transparent 0 8px); }
 .absent { display: flex; grid-column: 1 / -1; align-items: center; gap: 0.3rem; padding-inline: 0.5rem; color: var(--muted-foreground); font-size: 0.8rem; }
+
+/* The words cover any grid line that would cross them, and leave the one at the track's edge. */
+.quiet { place-self: stretch start; margin-inline-start: 1px; padding-inline-start: calc(0.5rem - 1px); background: var(--card); }
 
 .howl { position: relative; height: 1.2rem; border-radius: 1rem; background: color-mix(in srgb, var(--voice) 18%, var(--card)); }
 .howl > svg { display: block; width: 100%; height: 100%; border-radius: inherit; }

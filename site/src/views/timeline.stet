@@ -55,7 +55,7 @@ view Line(dog: Dog, role: Role, entry: Size?, last_beat: Size) {
       } else if role == :indoors {
         <span class="absent"><Icon name={icons.house}/>"indoors"</span>
       } else if not stage.is_playing {
-        <span class="absent">"stayed quiet"</span>
+        <span class="absent quiet">"stayed quiet"</span>
       }
     </div>
   </li>
