@@ -174,3 +174,15 @@ test "a column comes with its beat, so the ruler doesn't give away the ending" {
   wait(5s)
   expect ruler(tab) == "Siren 1 2 3 4 5" and not tab.is_visible("Skip")
 }
+
+test "nothing is cut off from a wild yard's chorus of eight beats, on the narrowest phone" {
+  tab = open_tab("/?yard=large-0")
+  tab.resize(320, 640)
+  skim_trial(tab, "SS...S....")
+  expect ruler(tab) == "Siren 1 2 3 4 5 6 7"
+  expect picture(tab) == [
+    "########", "########", "..######", ".....###", "...#####", "########", ".......#", "......##",
+    ".#######", "....####",
+  ]
+  for part in [".timeline", ".howl"] { expect not tab.overflows_horizontally(css(part)) }
+}
