@@ -6,7 +6,7 @@ It's written in Stet, whose pages are experimental. It has only been tried in Ch
 
     stet run --watch      # serves it at http://127.0.0.1:8080, and needs Node 22.15 or later
     stet test             # runs the tests, some of them in Chromium
-    stet test --scripts   # also measures the sound, which needs Python 3.8 or later
+    stet test --scripts   # also checks the sound and the grid lines, which needs Python 3.8 or later
     stet prove            # proves the claims
     stet release          # writes the site to site/dist
 
@@ -80,6 +80,10 @@ These hold for every yard and every trial.
 - Indoor dogs influence nobody. Make or break any friendships with them, and the chorus is the same.
 - The same trial always gives the same chorus, since only one chorus obeys the rule.
 
+**The timeline**
+
+- The number of columns that's worked out for a chorus has room for every entry. It's three, or else it ends with the last beat on which a dog joined. Drawing them is only tested.
+
 **The yards**
 
 - The target is the size of a set of starters that really wakes the entire yard, and no smaller set does. The search for it ends.
@@ -125,7 +129,8 @@ These hold for every yard and every trial.
 ## What's only tested
 
 - All that the page shows and does, including the timeline, dragging, saving, and two tabs at once.
-- That nothing gives away a chorus that's still playing. package.stet lets only the stage read a saved book.
+- Where each howl and label falls on the timeline, that none is cut off, the panel's height, and that every way to a trial gives the same timeline. test/grid.py looks at the grid lines in pictures of the built page, at eight widths from 320 to 1,920 pixels.
+- That nothing gives away a chorus that's still playing, including the timeline's columns. package.stet lets only the stage read a saved book.
 - That there's always a hint to give, and that doing as they say ends with the yard solved. Each step is proved to be a sound one, and the whole way is played on generated yards of up to six dogs, the trail's six, and a wild one of each pack.
 - Which hint comes first: the dog, the order of the facts, the evenest trial and its two numbers, the nearest set of starters, and the ties. They're compared with a slow model. Which advice counts as the same, and when a hint is withdrawn, are tested by example.
 - That no clue is shown which another implies, and their order.
@@ -135,7 +140,7 @@ These hold for every yard and every trial.
 
 ## The code
 
-It's all in site/src, apart from the sound's script in test/.
+It's all in site/src, apart from the scripts for the sound and the grid lines, in test/.
 
 | Where | What |
 |-|-|
