@@ -71,7 +71,7 @@ These must always hold:
 
 ## What's proved
 
-These hold for every yard and every trial.
+These hold for every yard and every trial, within the limits under "Where the proofs stop". An *explanation* is a set of friends and a threshold that a dog could have.
 
 **The chorus**
 
@@ -82,48 +82,52 @@ These hold for every yard and every trial.
 
 **The timeline**
 
-- The number of columns that's worked out for a chorus has room for every entry. It's three, or else it ends with the last beat on which a dog joined. Drawing them is only tested.
+- A chorus gets enough columns for every entry. There are three, or else they end with the last beat on which a dog joined. Drawing them is only tested.
 
 **The yards**
 
 - The target is the size of a set of starters that really wakes the entire yard, and no smaller set does. The search for it ends.
-- In the six yards and every wild one, each dog has a friend among the other dogs, and a threshold that it can meet. The most friends that you're told of is right.
-- A wild yard has its pack's size and target. That a seed ever finds such a yard is only tested, though all 100,000 seeds of each pack have been run once.
+- In the six yards and every wild one, each dog has a friend among the other dogs, and a threshold that it can meet. You're rightly told the most friends that any dog has.
+- A wild yard has the number of dogs and the target that are set for a small, medium or large pack. That a seed ever finds such a yard is only tested, though all 100,000 seeds of each pack have been run once.
 
 **Clues**
 
-- A dog's clues rule out just the ways of listening that your trials do, even once those that add nothing have been left out.
-- The explanations that are counted are all the ways of listening that fit your trials and the most friends that a dog has, once each. The true one is always among them, so when just one is left, it's the truth.
+- A dog's clues rule out the same explanations as your trials do, even though clues that add nothing are left out.
+- The count of a dog's explanations is exact: it has all those that fit your trials and don't have too many friends. The true one is always among them, so when just one is left, it's the truth.
 
 **Checking the map**
 
 - A check confirms a map exactly when it's the true one.
-- It counts a wrong guess exactly when the map is complete, predicts every trial that you've run, keeps to the most friends that a dog has, and is wrong. It then logs a trial that you haven't run, in which the dog that it names does something else than your map says. Checking that map again is free.
+- It counts a wrong guess exactly when the map is complete, predicts every trial that you've run, gives no dog too many friends, and is wrong. It then names a dog, and logs a trial that you haven't run, in which that dog defies your map. Checking that map again is free.
 - A wrong guess always names a dog that still had more than one explanation, of which your map was one.
 - Any other check counts nothing and logs nothing. A dog that it names really has no friends on your map, really has too many, or really defies your map in the old trial that it shows.
-- Some trial tells any two ways of listening apart, so the judging always reaches a verdict.
+- Any two explanations can be told apart by some trial, so a check always reaches a verdict.
 
-**The casebook and its stars**
+**Your work and its stars**
 
-- The map's two stars need a confirmed map, and one of them needs no wrong guess and no counted hint before that as well. The third is earned exactly when one of your trials raised the yard and no trial could with fewer starters.
-- A trial that's recorded is in the book afterward. Drawing a friendship or setting a threshold does so for that dog, and leaves the others alone. Drawing only changes a threshold that can no longer be met.
-- No method that edits a `Casebook` changes a confirmed map, takes a star away, loses or reorders a trial, logs one twice, or makes the book unfit for its yard. Only a check confirms a map or counts a wrong guess, and only taking a hint changes the count of hints. These claims are on the type, so a method that's added later has to keep them.
-- The page starts a yard over only after you've said yes. Saving a move leaves every other yard's book alone, and every wild yard that has a book is listed.
+A yard's *book*, or casebook, holds all that you've done in it.
+
+- The first star is for a confirmed map, and the second for confirming it with no wrong guess or counted hint. The third is earned exactly when one of your trials raised the yard and no trial could with fewer starters.
+- A trial that's recorded is in the book afterward. Drawing or erasing a friendship, or setting a threshold, changes just that dog. Its threshold comes down by itself only when too few friends are left.
+- Short of starting over, no move changes a confirmed map, takes away a star that you've earned, loses or reorders a trial, logs one twice, or makes the book unfit for its yard. Only a check confirms a map or counts a wrong guess, and only taking a hint changes the count of hints. These claims are on the type `Casebook`, so a method that's added later has to keep them.
+- The page starts a yard over only after you've said yes. Which yard it erases isn't proved.
+- Saving a move leaves every other yard's book alone, and every wild yard that has a book is listed. Both rely on each yard being saved under a name of its own, which is only tested.
 
 **Hints**
 
-- Two yards give the same hint if they've given the same chorus in each of your trials, and you've been told the same of them: the most friends that a dog has, the target, and whether your map is confirmed.
+- A hint uses no secret of the yard. It depends only on your own moves, the choruses that you've heard, and what you've been told: the most friends that a dog has, the target, and whether your map is confirmed.
 - A fact that a hint states is true of the real dog and of every explanation that's left, and isn't on your map yet.
 - A trial that a hint sets up before the map is confirmed rules out at least one explanation.
 - "Check your map." is only said of the true map. A dog that you're told to start is in a set that raises the yard within the target, and "Sound the siren." is only said of such a set.
-- Taking a hint changes nothing in the book but its hints, and takes away no star. Advice is counted just when it's new.
-- A hint that states a fact or asks about beat 1 always loses the second star. While that's at stake, the page gives no such hint until you've said yes. A hint is refused only then, or when the yard is solved.
+- Taking a hint changes nothing in the book but its hints, and takes away no star that you've earned. The same advice is never counted twice.
+- A hint that states a fact or asks about beat 1 always puts the second star out of reach. While that star is at stake, the rules give no such hint without a yes. A hint is refused only for lack of that yes, or when the yard is solved.
 
 **Where the proofs stop**
 
-- They're about the rules' answers. That the page passes the right yard, dog and trial, and shows and saves what comes back, is only tested.
-- Code could replace a whole casebook without calling its methods. So it's checked on every move that the new book loses no trial, star, hint or confirmed map, and no count of wrong guesses. Starting over skips that check, and so would new code that wrote to the storage itself.
-- Saved work is tested as it's read, and ignored unless it fits the yard, so a wrong map can't pass as confirmed. Someone who edits it by hand can still add trials or erase wrong guesses and hints. A tab that's still running the release before hints drops them too, when it saves.
+- **Your yes should apply to the yard that you were asked about. That isn't proved, and today it can fail.** If a yard is solved while "Start over?" or "Take a hint?" is open, and you go on to the next yard before you answer, then it's that yard which is erased or loses its second star. REVIEWS.md has the steps.
+- The proofs are about the rules' answers. It's only tested that the page gives the rules the right yard, dog and trial and your answer about a hint, and that it shows and saves what comes back.
+- Code could replace a whole casebook without calling its methods. So every move is checked as it's saved, to see that it loses no trial, star, hint, confirmed map or count of wrong guesses. Starting over skips that check, and so would new code that wrote to the storage itself.
+- Saved work is checked as it's read, and ignored unless it fits the yard, so a wrong map can't pass as confirmed. Someone who edits it by hand can still add trials or erase wrong guesses and hints.
 - That a dog, a trial or a book belongs to the yard that it's used with is checked on every call.
 
 ## What's only tested
@@ -132,7 +136,7 @@ These hold for every yard and every trial.
 - Where each howl and label falls on the timeline, that none is cut off, the panel's height, and that every way to a trial gives the same timeline. test/grid.py looks at the grid lines in pictures of the built page, at eight widths from 320 to 1,920 pixels.
 - That nothing gives away a chorus that's still playing, including the timeline's columns. package.stet lets only the stage read a saved book.
 - That there's always a hint to give, and that doing as they say ends with the yard solved. Each step is proved to be a sound one, and the whole way is played on generated yards of up to six dogs, the trail's six, and a wild one of each pack.
-- Which hint comes first: the dog, the order of the facts, the evenest trial and its two numbers, the nearest set of starters, and the ties. They're compared with a slow model. Which advice counts as the same, and when a hint is withdrawn, are tested by example.
+- Which hint comes first: the dog, the order of the facts, the evenest trial and its two numbers, the nearest set of starters, and the ties. They're compared with a slow model. Which hints are counted, which advice counts as the same, and when a hint is withdrawn, are tested by example.
 - That no clue is shown which another implies, and their order.
 - That yards don't change. The six are pinned friend by friend, and so are 43 seeds of each pack. One page test opens saved work in a wild yard, on the JavaScript that players get.
 - Which sounds are asked for, and in what order.
