@@ -37,3 +37,25 @@ README.md names the first three as limits. Each was tried, and each loses work.
 - **Input:** all 90 arrows of the largest map by touch, double clicks on Hint and on starting over, shortcuts after the focused button has gone or is disabled, and odd links.
 
 The sound wasn't measured or listened to, and no other browser was tried.
+
+## 2027-01-09, a second review, at 074b353
+
+No new bug was found. The code hasn't changed since the review above, so its bug is still open. This one looked where that one didn't, on the built page in Chromium.
+
+### For the owner to decide
+
+- **A tab can stop saving, even once there's room.** Run a trial in First Snow, fill the browser's storage, run another, and dismiss the warning. Free the storage, and make a move in Two Sleds in a second tab. Two more trials in the first tab weren't saved, and the warning didn't come back. It showed four trials, and had one after a reload. Without the second tab, the next move saves everything.
+- **Large text on a phone covers the house buttons.** With the browser's font at 24 pixels, on a screen 360 wide, each name in The Long Night overlaps the button before it. Only 4 of the 48 pixels across Biscuit's can be pressed. The page also scrolls sideways, and "Siren" touches "1" in the ticket's fourth case. At 20 pixels, about half of each crowded button is left.
+- **Muting in one tab doesn't cut off a chorus in another.** The dogs that have started there howl on until it ends.
+- **A dog's key follows the letter that's typed.** So it does nothing on a Russian layout. The buttons still work by keyboard.
+
+### What else was tried
+
+- **The sound, measured in real time.** In the ticket's fourth case, each dog came in on its beat, at sample rates from 8,000 to 96,000 Hz. Nothing clipped with ten starters, the siren restarted again and again, or the dogs' keys hammered: the highest peak was 0.80 of full scale. Ending, skipping, muting and leaving the yard each led to silence, with no oscillator left running.
+- **The notebook, against a separate model.** The 513 clues on 174 dogs' pages, in four yards with random trials and maps, had the right dots under the right friends, and the right marks. The arrows and 96 forecasts ("Your map expects…") agreed too.
+- **The logbook,** with 12 to 400 trials, on a desktop and a phone. Every row could be reached and had the right count. After sorting by any column, a press on a row brought back that row's trial.
+- **The keyboard.** The Long Night was solved without a pointer. Escape closes stacked dialogs one at a time, and they open again. Caps Lock and other layouts' `?` work, and Ctrl, Alt and Meta with a dog's letter do nothing.
+- **Leaving and coming back:** Back and Forward to a page that the browser had kept, in mid-chorus too, and a tab that was frozen while another played. No work was lost. With storage blocked the page warns and plays on, and it also plays on if storage is cleared while it's open.
+- **Small screens and double presses.** Every button could be pressed at eleven sizes from 320 to 1,920 pixels wide, including a phone on its side. A double click or tap didn't answer a question that opened under it, or reach the page behind a dialog that it closed. The page can be read in forced colors.
+
+Nobody listened to the sound, and no screen reader or other browser was tried.
