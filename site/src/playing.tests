@@ -72,3 +72,32 @@ pub fn first_hint(tab: BrowserTab) -> Text {
   tab.click("Take the hint")
   hint_shown(tab)
 }
+
+pub fn title(tab: BrowserTab) -> Text { tab.texts(css(".scene h2")).join("") }
+
+// Presses a button in the list of yards.
+pub fn choose(tab: BrowserTab, label: Str) {
+  tab.click("Yards")
+  tab.click(label)
+}
+
+pub fn star_count(tab: BrowserTab) -> Int { tab.count(css(".scoreboard .earned")) }
+
+pub fn map_first_snow(tab: BrowserTab) {
+  draw(tab, "CA AB DC CD")
+  tab.click("Check my map")
+}
+
+// Earns all three stars there, and stays.
+pub fn solve_it_takes_two(tab: BrowserTab) {
+  tab.visit("/?yard=it_takes_two")
+  draw(tab, "DA AB EB BC DC BD CD AE CE")
+  for dog in ["Biscuit", "Cinder", "Denali"] {
+    turn_to(tab, dog)
+    tab.click("{dog} needs 2")
+  }
+
+  tab.click("Check my map")
+  skim_trial(tab, "...S.")
+  tab.click("Stay a while")
+}

@@ -1,20 +1,10 @@
-import test_tabs { BrowserTab, css, open_blank_tab, open_tab, wait }
-import ./playing { Silence, draw, entries, run_trial, set_up, turn_to, summary }
+import test_tabs { css, open_blank_tab, open_tab, wait }
+import ./playing {
+  Silence, choose, draw, entries, map_first_snow, run_trial, set_up, summary, title, turn_to,
+}
 import ./sound/speaker { Speaker }
 
 with test_tabs, Speaker = Silence {}
-
-fn title(tab: BrowserTab) -> Text { tab.texts(css(".scene h2")).join("") }
-
-fn choose(tab: BrowserTab, label: Str) {
-  tab.click("Yards")
-  tab.click(label)
-}
-
-fn map_first_snow(tab: BrowserTab) {
-  draw(tab, "CA AB DC CD")
-  tab.click("Check my map")
-}
 
 test "solving a yard leads on to the next, and its stars are kept" {
   tab = open_tab("/")
