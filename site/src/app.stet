@@ -4,6 +4,7 @@ import widgets/tooltips
 import ./game
 import ./hints
 import ./keys
+import ./questions
 import ./shelf
 import ./sound/speaker { Speaker, WebSpeaker }
 import ./views/coach { Coach }
@@ -16,12 +17,13 @@ import ./views/victory { Victory }
 
 with Speaker = WebSpeaker {}
 
-// Starting over erases a casebook, even one whose map is confirmed, so the player is always asked.
-claim before shelf.erase(_, _) { dialog.confirm returned true }
+// Starting over erases a casebook, even one whose map is confirmed, so the player is always asked
+// about that very yard.
+claim before shelf.erase(yard, _) { questions.ask(yard, _, _, _) returned true }
 
-// A hint may only cost a star once the player has agreed to that.
-claim before hints.give(may_cost_star) {
-  if may_cost_star { dialog.confirm returned true }
+// A hint may only cost a yard's star once the player has agreed to that, for that yard.
+claim before hints.give(yard, may_cost_star) {
+  if may_cost_star { questions.ask(yard, _, _, _) returned true }
 }
 
 view Page() {

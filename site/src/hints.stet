@@ -1,7 +1,7 @@
 // Asking for a hint, and how long it stands.
-import widgets/dialog
 import ./game
 import ./notes
+import ./questions
 import ./rules/ear { Ear }
 import ./rules/hint { Hint }
 import ./rules/trial { Trial }
@@ -50,22 +50,18 @@ pub action ask() {
   if stage.book.is_solved(game.puzzle) { return }
   stage.skip()
   if not stage.book.would_hint_cost_star(game.puzzle) {
-    give(false)
+    give(game.yard, false)
     return
   }
 
   detail = "You'll miss this yard's second star, “Map it with no wrong guess or hint”. Later hints cost no star."
-  if await dialog.confirm(
-    "Take a hint?",
-    detail: detail,
-    accept: "Take the hint",
-    is_destructive: true,
-  ) {
-    give(true)
+  if await questions.ask(game.yard, "Take a hint?", detail, "Take the hint") {
+    give(game.yard, true)
   }
 }
 
-fn give(may_cost_star: Bool) {
+fn give(yard: Yard, may_cost_star: Bool) {
+  if yard != game.yard { panic("a hint is for the open yard") }
   (puzzle, open, setup) = (game.puzzle, notes.subject, stage.setup)
   found = game.write(book => book.take_hint(puzzle, open, setup, may_cost_star)) else return
   if found is :fact(dog, _) | :question(dog, _, _, _) { notes.study(dog) }

@@ -2,6 +2,7 @@
 import icons { Icon }
 import widgets/dialog
 import ../game
+import ../questions
 import ../rules/casebook { Star }
 import ../rules/puzzle { Puzzle }
 import ../rules/wild { Pack }
@@ -74,9 +75,7 @@ action start_over() {
   skip if running
 
   detail = "Your trials, map and stars for {game.yard.title()} will be erased."
-  if await dialog.confirm("Start over?", detail: detail, accept: "Erase", is_destructive: true) {
-    travel.start_over()
-  }
+  if await questions.ask(game.yard, "Start over?", detail, "Erase") { travel.start_over() }
 }
 
 // A wild yard has to be made up again to be scored, which takes about 10 ms for ten dogs. So that a

@@ -1,0 +1,10 @@
+// Asking the player before a step that can't be undone.
+import widgets/dialog
+import ./rules/yards { Yard }
+
+// Whether the player says yes to a question about this yard.
+pub fn ask(_yard: Yard, title: Str, detail: Str, accept: Str) -> Bool {
+  claim if result { dialog.confirm returned true }
+
+  await dialog.confirm(title, detail: detail, accept: accept, is_destructive: true)
+}
