@@ -30,6 +30,7 @@ The brief left these open, so they were decided here.
 - A yard has three stars: for the true map, for reaching it with no wrong guess or hint, and for meeting the target. The first and the last together solve the yard.
 - A check is a wrong guess only if the map is complete, fits all your trials, gives no dog more friends than you were told, and is still wrong. You're then shown a trial that catches it out. A map that's confirmed is locked, until you start the yard over.
 - A yard never changes, since links and saved work know it only by its name. A new yard needs a new name.
+- Your yes applies only to the yard that you were asked about. If another yard opens while "Start over?" or "Take a hint?" is open, the question lapses, as if you had cancelled it.
 
 ## The timeline
 
@@ -110,7 +111,7 @@ A yard's *book*, or casebook, holds all that you've done in it.
 - The first star is for a confirmed map, and the second for confirming it with no wrong guess or counted hint. The third is earned exactly when one of your trials raised the yard and no trial could with fewer starters.
 - A trial that's recorded is in the book afterward. Drawing or erasing a friendship, or setting a threshold, changes just that dog. Its threshold comes down by itself only when too few friends are left.
 - Short of starting over, no move changes a confirmed map, takes away a star that you've earned, loses or reorders a trial, logs one twice, or makes the book unfit for its yard. Only a check confirms a map or counts a wrong guess, and only taking a hint changes the count of hints. These claims are on the type `Casebook`, so a method that's added later has to keep them.
-- The page starts a yard over only after you've said yes. Which yard it erases isn't proved.
+- The page starts a yard over, or lets a hint cost its star, only after you've said yes to a question about that same yard. That the question's words name it, and that it lapses, are only tested.
 - Saving a move leaves every other yard's book alone, and every wild yard that has a book is listed. Both rely on each yard being saved under a name of its own, which is only tested.
 
 **Hints**
@@ -124,11 +125,10 @@ A yard's *book*, or casebook, holds all that you've done in it.
 
 **Where the proofs stop**
 
-- **Your yes should apply to the yard that you were asked about. That isn't proved, and today it can fail.** If a yard is solved while "Start over?" or "Take a hint?" is open, and you go on to the next yard before you answer, then it's that yard which is erased or loses its second star. REVIEWS.md has the steps.
 - The proofs are about the rules' answers. It's only tested that the page gives the rules the right yard, dog and trial and your answer about a hint, and that it shows and saves what comes back.
 - Code could replace a whole casebook without calling its methods. So every move is checked as it's saved, to see that it loses no trial, star, hint, confirmed map or count of wrong guesses. Starting over skips that check, and so would new code that wrote to the storage itself.
 - Saved work is checked as it's read, and ignored unless it fits the yard, so a wrong map can't pass as confirmed. Someone who edits it by hand can still add trials or erase wrong guesses and hints.
-- That a dog, a trial or a book belongs to the yard that it's used with is checked on every call.
+- That a dog, a trial or a book belongs to the yard that it's used with is checked on every call, and so is that the yard which you agreed to a hint in is the open one.
 
 ## What's only tested
 

@@ -13,7 +13,7 @@ limits site
   // A hint can cost a star, and app.stet claims that this file asks first.
   only site/src/hints may use site/src/rules/casebook.Casebook.take_hint
 
-  // A question that's asked anywhere else could outlast its yard.
+  // Every question names its yard, so that app.stet can claim what a yes was for.
   only site/src/questions may use widgets/dialog.confirm
 
 ui site/

@@ -49,15 +49,21 @@ pub action ask() {
 
   if stage.book.is_solved(game.puzzle) { return }
   stage.skip()
+  yard = copy game.yard
   if not stage.book.would_hint_cost_star(game.puzzle) {
-    give(game.yard, false)
+    give(yard, false)
     return
   }
 
   detail = "You'll miss this yard's second star, “Map it with no wrong guess or hint”. Later hints cost no star."
-  if await questions.ask(game.yard, "Take a hint?", detail, "Take the hint") {
-    give(game.yard, true)
-  }
+  if await questions.ask(yard, "Take a hint?", detail, "Take the hint") { give(yard, true) }
+}
+
+// Stopping the action takes its question away.
+task drop_question {
+  restart on game.yard
+
+  ask.stop()
 }
 
 fn give(yard: Yard, may_cost_star: Bool) {

@@ -25,7 +25,7 @@ task name_wild_yard {
 
 pub fn go_wild(pack: Pack) { go_to(:wild(pack, Random.below(yards.seed_count))) }
 
-pub fn start_over() {
-  shelf.erase(game.yard, game.puzzle.size())
-  go_to(game.yard)
+pub fn start_over(yard: Yard) {
+  shelf.erase(yard, yard.size())
+  go_to(yard)
 }

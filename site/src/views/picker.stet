@@ -74,8 +74,16 @@ pub view Picker(on.close) {
 action start_over() {
   skip if running
 
-  detail = "Your trials, map and stars for {game.yard.title()} will be erased."
-  if await questions.ask(game.yard, "Start over?", detail, "Erase") { travel.start_over() }
+  yard = copy game.yard
+  detail = "Your trials, map and stars for {yard.title()} will be erased."
+  if await questions.ask(yard, "Start over?", detail, "Erase") { travel.start_over(yard) }
+}
+
+// Stopping the action takes its question away.
+task drop_question {
+  restart on game.yard
+
+  start_over.stop()
 }
 
 // A wild yard has to be made up again to be scored, which takes about 10 ms for ten dogs. So that a
