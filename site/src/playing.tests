@@ -1,6 +1,6 @@
 // Steps that the page's tests share.
 import test_tabs { BrowserTab, becomes_true, css }
-import ./huskies { name }
+import ./huskies { initial, name }
 import ./sound/speaker { Sound, Speaker }
 
 // With this as its speaker, a test doesn't need a real browser.
@@ -101,3 +101,23 @@ pub fn solve_it_takes_two(tab: BrowserTab) {
   skim_trial(tab, "...S.")
   tab.click("Stay a while")
 }
+
+// The starters of each trial in the open yard, in order, such as "A AB". It pages through them.
+pub fn trials(tab: BrowserTab) -> Text {
+  if not tab.is_visible("Later trial") { return "" }
+  while tab.is_enabled("Later trial") { tab.click("Later trial") }
+  var found = List<Text>()
+  loop {
+    var starters = ""
+    for dog, entry in entries(tab) {
+      if entry == "started" { starters.add(initial(dog)) }
+    }
+
+    found.push(starters)
+    if tab.is_disabled("Earlier trial") { return found.reversed().join(" ") }
+    tab.click("Earlier trial")
+  }
+}
+
+// What the page has to say about saved work and links.
+pub fn notices(tab: BrowserTab) -> List<Text> { tab.texts(css(".notices p")) }
