@@ -65,8 +65,20 @@ These must always hold:
 - **The count.** Each yard counts its hints until it's started over. Advice is counted once: it's the same if it states the same fact, sets up the same sirens for the same dog, or has the same words on a confirmed map. A count above zero shows in the notebook, in the list of yards and on solving. Work that was saved before there were hints has none, and keeps its stars.
 - **A hint is withdrawn** when the map (in any tab), the setup or the yard next changes, or a chorus ends. It also goes when the map is confirmed, or another tab logs a trial or starts the yard over, since it could then be out of date.
 
-## Limits of saved work
+## Saved work
 
+These must always hold:
+
+- Whenever the page shows a move that it couldn't save, it tells you so.
+
+A *move* is whatever writes in a yard's casebook: a trial, a mark on the map, a check, a hint, or starting over. Setting up a trial isn't one.
+
+**If storage is full or blocked,** play goes on, and "Not saved" runs down the page's left margin for as long as any move, in any yard, is unsaved. It can't be dismissed, and covers nothing. Once there's room, your next move saves all that the tab shows, and keeps what other tabs have saved. So does opening a yard.
+
+### Its limits
+
+- **If two tabs changed the same yard while one couldn't save, the saved work wins in that yard.** The other tab's unsaved moves there are lost, and it says so until you dismiss that or reload. Its other yards lose nothing, and saving goes on.
+- Moves that are still unsaved go when the tab is closed or reloaded.
 - Damaged work isn't rescued. A casebook that doesn't fit its yard is ignored, and the next move there overwrites it. If one can't be read at all, every yard starts empty with no message, and the old text is kept under the storage key `casebooks.unread`. It takes an edit by hand, or a release that changes a yard, to cause either.
 - It's in the browser's ordinary storage. A browser that's killed can lose the last minute of moves, and two tabs that save within milliseconds can lose one.
 

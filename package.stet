@@ -5,7 +5,8 @@ limits site
   may connect to self
 
   // A new casebook could replace one whose map is locked. The shelf makes them all.
-  only site/src/shelf may use site/src/rules/casebook.Casebook.new
+  only site/src/rules/filing may use site/src/rules/casebook.Casebook.new
+  only site/src/shelf may use site/src/rules/filing.Desk.new
 
   // A saved book has the trial that's still playing. The rest of the page reads stage's books.
   only site/src/stage may use site/src/shelf.book

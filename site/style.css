@@ -49,5 +49,8 @@ dialog.confirm h2 { margin-bottom: 1rem; }
 
 @media (width < 40rem) {
   .app { padding-inline: 0.5rem; }
+
+  /* "Not saved" takes both margins, so that nothing has to wrap anew. */
+  .app:has(.unsaved) { padding-inline: 1rem 0; }
   .masthead h1 { font-size: 1.1rem; }
 }

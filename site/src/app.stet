@@ -12,6 +12,7 @@ import ./views/controls { Controls }
 import ./views/history { History }
 import ./views/masthead { Masthead }
 import ./views/notebook { Notebook }
+import ./views/notices { Notices }
 import ./views/scene { Scene }
 import ./views/victory { Victory }
 
@@ -29,6 +30,7 @@ claim before hints.give(yard, may_cost_star) {
 view Page() {
   <div class="app dark" on.keydown={keys.press(event)}>
     <Masthead/>
+    <Notices/>
     <Coach/>
     <main key={game.yard.key()}>
       <div class="field">

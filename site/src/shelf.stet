@@ -1,63 +1,78 @@
 // The player's casebooks, which are kept in the browser.
-import json { Json }
+//
+// This isn't a storage.slot, since one that has failed to save can't be merged with what another
+// tab saves next.
+import json
 import storage
 import ./rules/casebook { Casebook }
+import ./rules/filing { Desk, Shelf }
 import ./rules/puzzle { Puzzle }
 import ./rules/yards { Yard }
 
-// Each book is filed under its yard's key.
-data Shelf { books: Map<Text, Casebook> = Map(), last_key: Text = "" }
-Shelf is Json
+const storage_key = "casebooks"
 
-fn Shelf.book(self, yard: Yard, puzzle: Puzzle) -> Casebook {
-  claim result.belongs_to(puzzle)
-  claim if @books.get(yard.key()) is some(saved_book) and saved_book.belongs_to(puzzle) {
-    result == saved_book
-  }
+// The text that this tab last read or wrote.
+var seen = Storage.get(:local, storage_key)
+var desk = Desk(parse(@seen))
 
-  if @books.get(yard.key()) is some(book) and book.belongs_to(puzzle) { return book }
-  Casebook(puzzle.size())
+// The yards in which another tab's work has displaced moves that weren't saved.
+pub var lost_in = List<Yard>()
+
+live other_tabs = storage.watch(storage_key, on.outside_change: catch_up())
+live shown = @desk.shown()
+
+pub live is_saved = @desk.is_saved()
+pub live last_yard = yards.from_key(@shown.last_key)
+pub live wild_yards = @shown.wild_yards()
+
+pub fn book(yard: Yard, puzzle: Puzzle) -> Casebook { @shown.book(yard, puzzle) }
+
+pub fn bookmark(yard: Yard) {
+  catch_up()
+  save(yard)
 }
-
-// Every move is saved here, so none can undo the player's work, however its book was made.
-fn Shelf.file(edit self, yard: Yard, puzzle: Puzzle, take changed: Casebook) {
-  require changed.belongs_to(puzzle) and changed.follows(@book(yard, puzzle))
-  claim @books.get(yard.key()) == old changed
-  claim every key, other in old @books { key == yard.key() or @books.get(key) == other }
-
-  @books[yard.key()] = changed
-  @last_key = yard.key()
-}
-
-// The wild yards in which the player has done something, with the one that was begun last first.
-fn Shelf.wild_yards(self) -> List<Yard> {
-  // A wild yard can't be found in any other way, so one that's left out is as good as erased.
-  claim every key, _ in @books {
-    if yards.from_key(key) is some(yard) and yard is :wild(_, _) { result.has(yard) }
-  }
-
-  @books.keys().filter_map(key => yards.from_key(key)).filter(it => it is :wild(_, _)).reversed()
-}
-
-live saved = storage.slot("casebooks", Shelf {})
-
-pub live last_yard = yards.from_key(@saved.value.last_key)
-pub live wild_yards = @saved.value.wild_yards()
-
-pub fn bookmark(yard: Yard) { @saved.change(shelf => shelf.last_key = yard.key()) }
-
-pub fn book(yard: Yard, puzzle: Puzzle) -> Casebook { @saved.value.book(yard, puzzle) }
 
 // The change is made to the newest saved book, so it doesn't undo what another tab has done.
 pub fn change<R: Owned>(yard: Yard, puzzle: Puzzle, make_change: pure fn(edit Casebook) -> R) -> R {
-  @saved.change(shelf => {
-    var changed = shelf.book(yard, puzzle)
-    outcome = make_change(edit changed)
-    shelf.file(yard, puzzle, changed)
-    outcome
-  })
+  catch_up()
+  var changed = book(yard, puzzle)
+  outcome = make_change(edit changed)
+  @desk.file(yard, puzzle, changed)
+  save(yard)
+  outcome
 }
 
-pub fn erase(yard: Yard, size: Size) {
-  @saved.change(shelf => shelf.books[yard.key()] = Casebook(size))
+pub fn erase(yard: Yard, puzzle: Puzzle) {
+  catch_up()
+  @desk.erase(yard, puzzle)
+  save(yard)
+}
+
+pub fn dismiss_loss(yard: Yard) { @lost_in.retain(other => other != yard) }
+
+fn parse(text: Text?) -> Shelf {
+  json.try_decode<Shelf>(text else return Shelf {}) else Shelf {}
+}
+
+fn catch_up() {
+  text = Storage.get(:local, storage_key)
+  if text == @seen { return }
+  for yard in @desk.catch_up(parse(text)) {
+    if not @lost_in.has(yard) { @lost_in.push(yard) }
+  }
+
+  @seen = text
+}
+
+// If there's no room, the drafts stay on the desk for the next try.
+fn save(last_open: Yard) {
+  if @seen is some(old_text) and json.try_decode<Shelf>(old_text) is none {
+    if not Storage.set(:local, "{storage_key}.unread", old_text) { return }
+  }
+
+  shelf = Shelf { ..@shown, last_key: last_open.key() }
+  text = json.encode(shelf)
+  if not Storage.set(:local, storage_key, text) { return }
+  @seen = text
+  @desk = Desk(shelf)
 }

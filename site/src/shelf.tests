@@ -1,5 +1,6 @@
+import random
 import test_tabs { BrowserTab, css, open_tab }
-import ./playing { Silence, choose, notices, skim_trial, title, trials }
+import ./playing { Silence, choose, draw, notices, skim_trial, title, trials }
 import ./sound/speaker { Speaker }
 
 with test_tabs, Speaker = Silence {}
@@ -49,11 +50,8 @@ test "there's no dismissing that a move isn't saved" {
   expect tab.is_visible("Not saved") and tab.count(css("[role=alert] button")) == 0
 }
 
-// With two of each, the tabs often meet in a yard. A move with no starter is starting over.
-type Either = Int where 0 <= it <= 1
-type Starter = Int where 0 <= it <= 2
-data Move { tab: Either, yard: Either, starter: Starter?, has_room: Bool }
-type Moves = List<Move> where it.size <= 8
+// With two tabs and two yards, the tabs often meet. A move with no starter is starting over.
+data Move { tab: Int, yard: Int, starter: Int?, has_room: Bool }
 
 const titles: List<Text> = ["First Snow", "Two Sleds"]
 
@@ -73,34 +71,34 @@ fn expect_as_modeled(moves: [Move]) {
     skim_trial(tabs[0], "...S")
   }
 
-  var shown = [copy stored, copy stored]
+  var showing = [copy stored, copy stored]
   for move in moves {
     (here, there) = (move.tab, 1 - move.tab)
     for tab in tabs { tab.set_storage_full(not move.has_room) }
     make(tabs[here], move)
     if move.starter is some(dog) {
       letter = "ABC"[dog..dog + 1]
-      if not shown[here][move.yard].has(letter) { shown[here][move.yard].push(letter) }
+      if not showing[here][move.yard].has(letter) { showing[here][move.yard].push(letter) }
     } else {
-      shown[here][move.yard] = []
+      showing[here][move.yard] = []
     }
 
     var losses = List<Text>()
     for yard in 0..2 {
-      if not move.has_room or shown[here][yard] == stored[yard] { continue }
-      if shown[there][yard] != stored[yard] and shown[there][yard] != shown[here][yard] {
+      if not move.has_room or showing[here][yard] == stored[yard] { continue }
+      if showing[there][yard] != stored[yard] and showing[there][yard] != showing[here][yard] {
         losses.push(moves_lost(titles[yard]))
       }
 
-      stored[yard] = shown[here][yard]
-      shown[there][yard] = shown[here][yard]
+      stored[yard] = showing[here][yard]
+      showing[there][yard] = showing[here][yard]
     }
 
     expect notices(tabs[here]).is_empty() and notices(tabs[there]).sorted() == losses
     if not losses.is_empty() { tabs[there].click("Dismiss") }
     for at, tab in tabs {
-      expect tab.is_visible("Not saved") == (shown[at] != stored)
-      expect trials(tab) == shown[at][if title(tab) == titles[0] { 0 } else { 1 }].join(" ")
+      expect tab.is_visible("Not saved") == (showing[at] != stored)
+      expect trials(tab) == showing[at][if title(tab) == titles[0] { 0 } else { 1 }].join(" ")
     }
   }
 
@@ -111,9 +109,61 @@ fn expect_as_modeled(moves: [Move]) {
   }
 }
 
-test "whatever two tabs do as room comes and goes, each move is saved or said not to be" (
-  moves: Moves,
-) {
-  set_time_limit(5m)
+// A run takes seconds, so this draws a few long games in place of hundreds of short ones.
+test "whatever two tabs do as room comes and goes, each move is saved or said not to be" {
+  set_time_limit(2m)
+  var dice = random.new(each(0..8)), moves = List<Move>()
+  for _ in 0..20 {
+    (tab, yard, dog) = (dice.below(2), dice.below(2), dice.below(4))
+    moves.push(Move {
+      tab,
+      yard,
+      starter: if dog < 3 { dog } else { none },
+      has_room: dice.below(2) == 0,
+    })
+  }
+
   expect_as_modeled(moves)
+}
+
+test "a tab that missed another's save catches up before it saves" {
+  tab = open_tab("/?yard=first_snow")
+  other = open_tab("/?yard=first_snow", browser: "other")
+  tab.set_storage_full(true)
+  skim_trial(tab, ".S..")
+  choose(tab, "Two Sleds")
+  skim_trial(tab, "S.....")
+  tab.set_storage_full(false)
+  skim_trial(other, "S...")
+  tab.store(:local, "casebooks", other.stored(:local, "casebooks"), is_heard: false)
+  skim_trial(tab, ".S....")
+  expect notices(tab) == [moves_lost("First Snow")]
+  tab.reload()
+  expect trials(tab) == "A B"
+  choose(tab, "First Snow")
+  expect trials(tab) == "A"
+}
+
+test "clearing the storage to make room loses no move that wasn't saved" {
+  tab = with_unsaved_trial()
+  tab.store(:local, "casebooks", none)
+  expect tab.is_visible("Not saved") and notices(tab).is_empty()
+  skim_trial(tab, "SS..")
+  tab.reload()
+  expect trials(tab) == "A B AB"
+}
+
+test "“Not saved” is in sight from the foot of the page, and covers nothing" {
+  (width, height) = each((360, 640), (1280, 600))
+  tab = open_tab("/?yard=long_night")
+  tab.resize(width, height)
+  before = tab.bounding_box(css(".pack"))
+  tab.set_storage_full(true)
+  draw(tab, "BA")
+  words = tab.bounding_box(css(".unsaved b"))
+  expect words.y >= 0.0 and words.y + words.height <= F64(height)
+  strip = tab.bounding_box(css(".unsaved"))
+  expect tab.bounding_boxes(css(".masthead, .panel")).all(box => box.x >= strip.x + strip.width)
+  after = tab.bounding_box(css(".pack"))
+  expect (after.width, after.height) == (before.width, before.height)
 }

@@ -26,6 +26,6 @@ task name_wild_yard {
 pub fn go_wild(pack: Pack) { go_to(:wild(pack, Random.below(yards.seed_count))) }
 
 pub fn start_over(yard: Yard) {
-  shelf.erase(yard, yard.size())
+  shelf.erase(yard, yard.puzzle())
   go_to(yard)
 }

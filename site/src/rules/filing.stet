@@ -1,0 +1,131 @@
+// How the casebooks are filed in storage, and what becomes of moves that couldn't be saved.
+import json { Json }
+import ./casebook { Casebook }
+import ./puzzle { Puzzle }
+import ./yards { Yard }
+
+// Each book is filed under its yard's key.
+pub data Shelf { books: Map<Text, Casebook> = Map(), last_key: Text = "" }
+pub Shelf is Json { is_saved = true }
+
+// The work that's filed for this yard, if there's any that fits it.
+fn Shelf.work(self, yard: Yard, puzzle: Puzzle) -> Casebook? {
+  book = try @books.get(yard.key())
+  if book.belongs_to(puzzle) { book } else { none }
+}
+
+pub fn Shelf.book(self, yard: Yard, puzzle: Puzzle) -> Casebook {
+  claim result.belongs_to(puzzle)
+  claim if @books.get(yard.key()) is some(saved_book) and saved_book.belongs_to(puzzle) {
+    result == saved_book
+  }
+
+  @work(yard, puzzle) else Casebook(puzzle.size())
+}
+
+// The wild yards in which the player has done something, with the one that was begun last first.
+pub fn Shelf.wild_yards(self) -> List<Yard> {
+  // A wild yard can't be found in any other way, so one that's left out is as good as erased.
+  claim every key, _ in @books {
+    if yards.from_key(key) is some(yard) and yard is :wild(_, _) { result.has(yard) }
+  }
+
+  @books.keys().filter_map(key => yards.from_key(key)).filter(it => it is :wild(_, _)).reversed()
+}
+
+// A book with moves that aren't in storage yet, and the saved book that they were made on.
+data Draft { yard: Yard, puzzle: Puzzle, book: Casebook, base: Casebook }
+
+fn Draft.is_in(self, shelf: Shelf) -> Bool { shelf.work(@yard, @puzzle) == @book }
+
+// Whether another tab has saved new work in this draft's yard.
+fn Draft.is_overtaken(self, shelf: Shelf) -> Bool {
+  shelf.work(@yard, @puzzle) is some(saved) and saved != @base
+}
+
+// What one tab has: the shelf as it last saw it in storage, and its drafts, by their yards' keys.
+pub type Desk { stored: Shelf, drafts: Map<Text, Draft> = Map() }
+
+pub fn Desk.new(take stored: Shelf) -> Desk { Desk { stored } }
+
+spec fn shows(desk: Desk, key: Str) -> Casebook? {
+  if desk.drafts.get(key) is some(draft) { draft.book } else { desk.stored.books.get(key) }
+}
+
+// What the tab shows, which is also what it saves.
+pub fn Desk.shown(self) -> Shelf {
+  claim every key: Text { result.books.get(key) == shows(self, key) }
+
+  var shelf = copy @stored
+  for key, draft in @drafts { shelf.books[key] = draft.book }
+  shelf
+}
+
+pub fn Desk.is_saved(self) -> Bool {
+  claim if result {
+    every key: Text { shows(self, key) == @stored.books.get(key) }
+  }
+
+  @drafts.is_empty()
+}
+
+// Every move is filed here, so none can undo the player's work, however its book was made.
+pub fn Desk.file(edit self, yard: Yard, puzzle: Puzzle, take changed: Casebook) {
+  require changed.belongs_to(puzzle) and changed.follows(@shown().book(yard, puzzle))
+  claim shows(self, yard.key()) == old changed and changes_only(yard, old self, self)
+
+  @put(yard, puzzle, changed)
+}
+
+pub fn Desk.erase(edit self, yard: Yard, puzzle: Puzzle) {
+  claim changes_only(yard, old self, self)
+
+  @put(yard, puzzle, Casebook(puzzle.size()))
+}
+
+spec fn changes_only(yard: Yard, before: Desk, after: Desk) -> Bool {
+  identical(after.stored, before.stored)
+    and every key: Text { key == yard.key() or shows(after, key) == shows(before, key) }
+}
+
+fn Desk.put(edit self, yard: Yard, puzzle: Puzzle, take book: Casebook) {
+  draft = Draft { yard, puzzle, book, base: @stored.book(yard, puzzle) }
+  if draft.is_in(@stored) {
+    @drafts.retain((key, _) => key != yard.key())
+  } else {
+    @drafts[yard.key()] = draft
+  }
+}
+
+// Takes in what's in storage now, and gives the yards in which that cost this tab some moves.
+pub fn Desk.catch_up(edit self, newest: Shelf) -> List<Yard> {
+  claim identical(@stored, newest)
+
+  // No move goes without a word.
+  claim every key, draft in old @drafts {
+    @drafts.get(key) == draft or draft.is_in(newest) or result.has(draft.yard)
+  }
+
+  // A move is only lost to work that was saved in its own yard meanwhile.
+  claim every key, draft in old @drafts {
+    saved = newest.books.get(draft.yard.key())
+    if saved is none or saved == draft.base { @drafts.get(key) == draft or draft.is_in(newest) }
+  }
+
+  // The next save can't undo what another tab has saved.
+  claim every _, draft in @drafts {
+    if newest.books.get(draft.yard.key()) is some(saved) and saved.belongs_to(draft.puzzle) {
+      saved == draft.base
+    }
+  }
+
+  @stored = newest
+  var lost = List<Yard>(), kept = Map<Text, Draft>()
+  for key, draft in @drafts {
+    if draft.is_in(newest) { continue }
+    if draft.is_overtaken(newest) { lost.push(draft.yard) } else { kept[key] = draft }
+  }
+
+  @drafts = kept
+  lost
+}

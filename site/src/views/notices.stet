@@ -1,0 +1,25 @@
+// What the page has to say about the player's saved work.
+import ../shelf
+
+pub view Notices() {
+  // The player may be far down the page, and a loss mustn't go unseen.
+  task show_loss {
+    restart on shelf.lost_in
+
+    if not shelf.lost_in.is_empty() { Window.scroll_into_view("notices") }
+  }
+
+  <div id="notices" class="notices" role="status">
+    for yard in shelf.lost_in key yard.key() {
+      <div>
+        <p>
+          "Some moves were lost in {yard.title()}, because another tab saved its work there first."
+        </p>
+        <button class="small" on.click={shelf.dismiss_loss(yard)}>"Dismiss"</button>
+      </div>
+    }
+  </div>
+  if not shelf.is_saved {
+    <p class="unsaved" role="alert"><b>"Not saved"</b><span>"Storage is full or blocked"</span></p>
+  }
+}
