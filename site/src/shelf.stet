@@ -51,7 +51,7 @@ pub fn erase(yard: Yard, puzzle: Puzzle) {
 pub fn dismiss_loss(yard: Yard) { @lost_in.retain(other => other != yard) }
 
 fn parse(text: Text?) -> Shelf {
-  json.try_decode<Shelf>(text else return Shelf {}) else Shelf {}
+  filing.parse(text else return Shelf {})
 }
 
 fn catch_up() {

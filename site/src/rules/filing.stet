@@ -8,6 +8,8 @@ import ./yards { Yard }
 pub data Shelf { books: Map<Text, Casebook> = Map(), last_key: Text = "" }
 pub Shelf is Json { is_saved = true }
 
+pub fn parse(text: Str) -> Shelf { json.try_decode<Shelf>(text) else Shelf {} }
+
 // The work that's filed for this yard, if there's any that fits it.
 fn Shelf.work(self, yard: Yard, puzzle: Puzzle) -> Casebook? {
   book = try @books.get(yard.key())
