@@ -69,17 +69,22 @@ These must always hold:
 
 These must always hold:
 
+- Trouble with one yard's saved work never costs you another yard's.
 - Whenever the page shows a move that it couldn't save, it tells you so.
 
 A *move* is whatever writes in a yard's casebook: a trial, a mark on the map, a check, a hint, or starting over. Setting up a trial isn't one.
 
 **If storage is full or blocked,** play goes on, and "Not saved" runs down the page's left margin for as long as any move, in any yard, is unsaved. It can't be dismissed, and covers nothing. Once there's room, your next move saves all that the tab shows, and keeps what other tabs have saved. So does opening a yard.
 
+**Work that can't be read, or doesn't fit its yard,** costs only that yard. It starts empty, and says "Your saved work for First Snow couldn't be read.", with its own name, until your first move there. If no yard's work can be read, every yard says "Your saved work couldn't be read." until your first move. So if the only yard that you've begun is damaged, it says both.
+
+Nothing is repaired, but the damaged text stays in storage. A book that a move replaces goes in the list `unread`, within the key `casebooks`. If a save would change that key's text in any other way, as when it isn't JSON, it's first copied to `casebooks.unread`, or `casebooks.unread.2` and so on. Nothing is saved until there's room for that copy.
+
 ### Its limits
 
 - **If two tabs changed the same yard while one couldn't save, the saved work wins in that yard.** The other tab's unsaved moves there are lost, and it says so until you dismiss that or reload. Its other yards lose nothing, and saving goes on.
 - Moves that are still unsaved go when the tab is closed or reloaded.
-- Damaged work isn't rescued. A casebook that doesn't fit its yard is ignored, and the next move there overwrites it. If one can't be read at all, every yard starts empty with no message, and the old text is kept under the storage key `casebooks.unread`. It takes an edit by hand, or a release that changes a yard, to cause either.
+- Damage isn't noticed if it leaves a book that could have been saved, or takes a yard's name away with it. That yard then loses work with no message.
 - It's in the browser's ordinary storage. A browser that's killed can lose the last minute of moves, and two tabs that save within milliseconds can lose one.
 
 ## What's proved

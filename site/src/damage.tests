@@ -60,7 +60,7 @@ test "a damaged yard starts empty and says so, and costs no other yard" {
 }
 
 test "if nothing can be read, the page says so until the first move, and keeps the text" {
-  text = each(`{"bo`, "", "7", `{"books":[]}`)
+  text = each(`{"bo`, "", "7", `{"books":[]}`, `{"books":null}`, "null")
   tab = open_tab("/")
   expect notices(tab).is_empty()
   skim_trial(tab, "S...")
@@ -91,14 +91,13 @@ test "if the only yard with work is damaged, both are said" {
 
 test "later damage doesn't take the place of earlier damage in storage" {
   tab = open_tab("/")
-  texts: List<Text> = [
-    `{"bo`,
-    `{"boo!`,
-    `{"books":{"first_snow":71}}`,
-    `{"books":{"first_snow":72}}`,
-  ]
-  for text in texts {
+  for text in [`{"bo`, `{"boo!`] {
     tab.store(:local, "casebooks", text)
+    skim_trial(tab, "S...")
+  }
+
+  for book in ["71", "72"] {
+    damage(tab, book)
     skim_trial(tab, "S...")
   }
 

@@ -2,7 +2,6 @@
 //
 // This isn't a storage.slot, since one that has failed to save can't be merged with what another
 // tab saves next.
-import json
 import storage
 import ./rules/casebook { Casebook }
 import ./rules/filing { Desk, Shelf }
@@ -22,10 +21,14 @@ live other_tabs = storage.watch(storage_key, on.outside_change: catch_up())
 live shown = @desk.shown()
 
 pub live is_saved = @desk.is_saved()
-pub live last_yard = yards.from_key(@shown.last_key)
+pub live last_yard = @shown.last_yard()
 pub live wild_yards = @shown.wild_yards()
 
 pub fn book(yard: Yard, puzzle: Puzzle) -> Casebook { @shown.book(yard, puzzle) }
+
+pub fn is_damaged(yard: Yard, puzzle: Puzzle) -> Bool { @shown.is_damaged(yard, puzzle) }
+
+pub fn is_all_damaged(open: Yard, puzzle: Puzzle) -> Bool { @shown.is_all_damaged(open, puzzle) }
 
 pub fn bookmark(yard: Yard) {
   catch_up()
@@ -50,9 +53,7 @@ pub fn erase(yard: Yard, puzzle: Puzzle) {
 
 pub fn dismiss_loss(yard: Yard) { @lost_in.retain(other => other != yard) }
 
-fn parse(text: Text?) -> Shelf {
-  filing.parse(text else return Shelf {})
-}
+fn parse(text: Text?) -> Shelf { filing.parse(text else return Shelf.empty()) }
 
 fn catch_up() {
   text = Storage.get(:local, storage_key)
@@ -66,13 +67,22 @@ fn catch_up() {
 
 // If there's no room, the drafts stay on the desk for the next try.
 fn save(last_open: Yard) {
-  if @seen is some(old_text) and json.try_decode<Shelf>(old_text) is none {
-    if not Storage.set(:local, "{storage_key}.unread", old_text) { return }
-  }
-
-  shelf = Shelf { ..@shown, last_key: last_open.key() }
-  text = json.encode(shelf)
+  if @shown.original is some(original) and not set_aside(original) { return }
+  shelf = @shown.saved_from(last_open)
+  text = shelf.text()
   if not Storage.set(:local, storage_key, text) { return }
   @seen = text
   @desk = Desk(shelf)
+}
+
+// Keeps a copy under a key of its own, and gives false if there's no room.
+fn set_aside(text: Str) -> Bool {
+  var key = "{storage_key}.unread", count = 1
+  while Storage.get(:local, key) is some(kept) {
+    if kept == text { return true }
+    count += 1
+    key = "{storage_key}.unread.{count}"
+  }
+
+  Storage.set(:local, key, text)
 }

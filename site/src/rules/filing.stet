@@ -1,14 +1,41 @@
 // How the casebooks are filed in storage, and what becomes of moves that couldn't be saved.
-import json { Json }
+import json
+import ./archive { Archive }
 import ./casebook { Casebook }
 import ./puzzle { Puzzle }
 import ./yards { Yard }
 
-// Each book is filed under its yard's key.
-pub data Shelf { books: Map<Text, Casebook> = Map(), last_key: Text = "" }
-pub Shelf is Json { is_saved = true }
+// An archive, and those of its books that can be read.
+pub type Shelf {
+  archive: Archive,
+  books: Map<Text, Casebook> = Map(),
 
-pub fn parse(text: Str) -> Shelf { json.try_decode<Shelf>(text) else Shelf {} }
+  // The text that it was read from, if it wouldn't be written back just as it was.
+  pub readonly original: Text? = none,
+}
+
+pub fn Shelf.empty() -> Shelf { Shelf { archive: Archive {} } }
+
+pub fn parse(text: Str) -> Shelf {
+  claim result.text() == text or result.original == text
+
+  var shelf = Shelf { archive: archive.decode<Archive>(text) else archive.salvage(text) }
+  if shelf.text() != text { shelf.original = text }
+  for key, written in shelf.archive.books {
+    if archive.decode<Casebook>(written.text()) is some(book) { shelf.books[key] = book }
+  }
+
+  shelf
+}
+
+pub fn Shelf.text(self) -> Text { json.encode(@archive) }
+
+pub fn Shelf.last_yard(self) -> Yard? { yards.from_key(@archive.last_key) }
+
+// The shelf as it is once it's been saved from this yard.
+pub fn Shelf.saved_from(take self, yard: Yard) -> Shelf {
+  Shelf { archive: Archive { ..@archive, last_key: yard.key() }, books: @books }
+}
 
 // The work that's filed for this yard, if there's any that fits it.
 fn Shelf.work(self, yard: Yard, puzzle: Puzzle) -> Casebook? {
@@ -25,14 +52,31 @@ pub fn Shelf.book(self, yard: Yard, puzzle: Puzzle) -> Casebook {
   @work(yard, puzzle) else Casebook(puzzle.size())
 }
 
+pub fn Shelf.is_damaged(self, yard: Yard, puzzle: Puzzle) -> Bool {
+  @archive.books.has(yard.key()) and @work(yard, puzzle) is none
+}
+
+// Whether there was saved work, and none of it can be used. The open yard is tried first, since any
+// other wild one has to be made up again.
+pub fn Shelf.is_all_damaged(self, open: Yard, puzzle: Puzzle) -> Bool {
+  if @work(open, puzzle) is not none { return false }
+  if @archive.books.is_empty() { return @archive.was_garbled }
+  not @books.any(
+    (key, book) => yards.from_key(key) is some(yard) and book.belongs_to(yard.puzzle())
+  )
+}
+
 // The wild yards in which the player has done something, with the one that was begun last first.
 pub fn Shelf.wild_yards(self) -> List<Yard> {
   // A wild yard can't be found in any other way, so one that's left out is as good as erased.
-  claim every key, _ in @books {
+  claim every key, _ in @archive.books {
     if yards.from_key(key) is some(yard) and yard is :wild(_, _) { result.has(yard) }
   }
 
-  @books.keys().filter_map(key => yards.from_key(key)).filter(it => it is :wild(_, _)).reversed()
+  @archive.books.keys()
+    .filter_map(key => yards.from_key(key))
+    .filter(it => it is :wild(_, _))
+    .reversed()
 }
 
 // A book with moves that aren't in storage yet, and the saved book that they were made on.
@@ -47,6 +91,7 @@ fn Draft.is_overtaken(self, shelf: Shelf) -> Bool {
 
 // What one tab has: the shelf as it last saw it in storage, and its drafts, by their yards' keys.
 pub type Desk { stored: Shelf, drafts: Map<Text, Draft> = Map() }
+  claim every key, draft in @drafts { key == draft.yard.key() }
 
 pub fn Desk.new(take stored: Shelf) -> Desk { Desk { stored } }
 
@@ -58,8 +103,31 @@ spec fn shows(desk: Desk, key: Str) -> Casebook? {
 pub fn Desk.shown(self) -> Shelf {
   claim every key: Text { result.books.get(key) == shows(self, key) }
 
+  // A yard with no draft is written back as it was read, whether it's damaged or not.
+  claim every key, written in @stored.archive.books {
+    @drafts.has(key) or result.archive.books.get(key) == written
+  }
+
+  // Nor does a move erase the damaged work that it replaces.
+  claim every written in @stored.archive.unread { result.archive.unread.has(written) }
+  claim every key, draft in @drafts {
+    if @stored.archive.books.get(key) is some(written) {
+      result.archive.unread.has(written)
+        or (@stored.books.get(key) is some(book) and book.belongs_to(draft.puzzle))
+    }
+  }
+
   var shelf = copy @stored
-  for key, draft in @drafts { shelf.books[key] = draft.book }
+  for key, draft in @drafts {
+    if @stored.archive.books.get(key) is some(written)
+        and @stored.is_damaged(draft.yard, draft.puzzle) {
+      shelf.archive.unread.push(written)
+    }
+
+    shelf.archive.books[key] = json.encode_raw(draft.book)
+    shelf.books[key] = draft.book
+  }
+
   shelf
 }
 

@@ -25,7 +25,7 @@ fn expect_others_spared(victim: Size, puzzles: [Puzzle], spoil: fn(Str) -> Text)
     }
   }
 
-  expect shelf.last_key == "two_sleds"
+  expect shelf.last_yard() == :trail(:two_sleds)
 }
 
 const sample_puzzles: List<Puzzle> = sample_yards().map(yard => yard.puzzle())

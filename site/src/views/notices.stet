@@ -1,4 +1,5 @@
 // What the page has to say about the player's saved work.
+import ../game
 import ../shelf
 
 pub view Notices() {
@@ -10,6 +11,11 @@ pub view Notices() {
   }
 
   <div id="notices" class="notices" role="status">
+    if shelf.is_all_damaged(game.yard, game.puzzle) { <p>"Your saved work couldn't be read."</p> }
+    if shelf.is_damaged(game.yard, game.puzzle) {
+      <p>"Your saved work for {game.yard.title()} couldn't be read."</p>
+    }
+
     for yard in shelf.lost_in key yard.key() {
       <div>
         <p>

@@ -1,0 +1,56 @@
+// The text that's kept in storage. Each book stays as text here, so that it's read by itself.
+import json { Json, RawJson }
+import ./yards
+
+pub data Archive {
+  // Each book is filed under its yard's key.
+  books: Map<Text, RawJson> = Map(),
+  last_key: Text = "",
+
+  // The damaged books that moves have since replaced.
+  unread: List<RawJson> = [],
+
+  // Whether this began as what could be picked out of a text that wasn't an archive.
+  was_garbled: Bool = false,
+}
+
+pub Archive is Json { omits_defaults = true }
+
+// This refuses a field that it doesn't know, which would otherwise be dropped without a word.
+pub fn decode<T: Json + Owned>(text: Str) -> T? {
+  json.decode_saved<T>(text) catch _ { return none }
+}
+
+// One stray mark in one book is enough to garble the whole text. But no book has a yard's key in
+// it, so each can still be found by its own.
+pub fn salvage(text: Str) -> Archive {
+  var found = Archive { was_garbled: true }, end = -1
+  for word in text.split('"') {
+    end += word.size + 1
+    value =
+      text[end..].strip_prefix("\"")?.trim_start().strip_prefix(":")?.trim_start() else continue
+    if word == "last_key" {
+      found.last_key = (value.strip_prefix("\"") else "").cut('"').0
+    }
+
+    if yards.from_key(word) is not none {
+      written = first_object(value)
+      found.books[word] = RawJson.read_json(written) else json.encode_raw(written)
+    }
+  }
+
+  found
+}
+
+// The text up to the brace that closes its first, or nothing if it doesn't begin with such a pair.
+fn first_object(text: Str) -> Str {
+  if not text.starts_with("\{") { return "" }
+  var depth = 0
+  for at, byte in text.bytes {
+    if byte == '{' { depth += 1 }
+    if byte == '}' { depth -= 1 }
+    if depth == 0 { return text[..at + 1] }
+  }
+
+  ""
+}
