@@ -88,15 +88,15 @@ def setUpModule():
 
 
 class Tab:
-    """The yard of ten, with nothing saved. Times are in seconds from when it opened."""
+    """A yard, with nothing saved. Times are in seconds from when it opened."""
 
-    def __init__(self):
+    def __init__(self, yard="long_night"):
         self.context = browser.call("Target.createBrowserContext")
         target = browser.call("Target.createTarget", url="about:blank", **self.context)
         self.session = browser.call("Target.attachToTarget", flatten=True, **target)["sessionId"]
         browser.call("Page.enable", self.session)
         browser.call("Page.addScriptToEvaluateOnNewDocument", self.session, source=RECORDER)
-        browser.send("Page.navigate", self.session, url=f"{address}/?yard=long_night")
+        browser.send("Page.navigate", self.session, url=f"{address}/?yard={yard}")
         browser.receive(lambda message: message.get("method") == "Page.loadEventFired")
 
     def __enter__(self):
