@@ -32,6 +32,46 @@ RULER = """() => JSON.stringify([...document.querySelectorAll(".ruler > span")].
   return [label.textContent, box.left, box.right];
 }))"""
 
+# All that's wrong with the dogs' names and house buttons, wherever they are on the page.
+FAULTS = """() => {
+  const faults = [], page = document.documentElement;
+  if (page.scrollWidth > page.clientWidth) faults.push("the page scrolls sideways");
+  const range = document.createRange();
+  const words = name => (range.selectNodeContents(name.lastChild), range.getBoundingClientRect());
+  const parts = [
+    ...[...document.querySelectorAll(".door")].map(it => [it, it.getBoundingClientRect()]),
+    ...[...document.querySelectorAll(".tag > span, .who, .map .name")].map(it => [it, words(it)]),
+  ];
+  const blocks = [...document.querySelectorAll(".tag, .dog, .track, .token, .needs, .panel-head > *")]
+    .map(it => [it, it.getBoundingClientRect()]);
+  const say = it => `${it.className} ${it.ariaLabel ?? it.textContent}`;
+  const meet = (a, b) => Math.min(a.right, b.right) - Math.max(a.left, b.left) > 0.1
+    && Math.min(a.bottom, b.bottom) - Math.max(a.top, b.top) > 0.1;
+  for (const [part, box] of parts) {
+    const panel = part.closest(".panel").getBoundingClientRect();
+    if (box.left < panel.left || box.right > panel.right) faults.push(`${say(part)} is cut off`);
+    for (const [other, its] of [...parts, ...blocks]) {
+      if (!other.contains(part) && meet(box, its)) faults.push(`${say(part)} meets ${say(other)}`);
+    }
+  }
+  return JSON.stringify(faults);
+}"""
+
+# A yard of each size, and sirens that give it a long chorus.
+YARDS = {
+    "first_snow": "d",
+    "it_takes_two": "d",
+    "two_sleds": "ad",
+    "the_gossip": "g",
+    "old_hands": "ef",
+    "large-0": "abf",
+}
+
+
+def widths(font):
+    """Some phones, and each side of the widths at which the page changes its layout."""
+    return [320, 340, 360, 390, 412, 480, 40 * font - 1, 40 * font, 64 * font - 1, 64 * font, 1920]
+
 
 def set_screen(tab, width, font):
     """A phone's scroll bar takes no room, so there's none here either."""
@@ -49,6 +89,11 @@ def press(tab, point):
 
 
 class LargeText(unittest.TestCase):
+    def assert_labels_apart(self, tab):
+        labels = call(tab, RULER)
+        for (_, _, end), (_, start, _) in zip(labels, labels[1:]):
+            self.assertGreater(start - end, 2)
+
     def test_a_press_anywhere_across_a_house_button_takes_just_that_dog_indoors(self):
         for width, font in [(360, 24), (412, 20), (320, 16), (320, 24)]:
             with self.subTest(width=width, font=font), sound.Tab() as tab:
@@ -63,10 +108,19 @@ class LargeText(unittest.TestCase):
         with sound.Tab() as tab:
             set_screen(tab, 360, 24)
             tab.press(["m", *"adg", "s", "Escape"])
-            labels = call(tab, RULER)
-            self.assertEqual([words for words, _, _ in labels], ["Siren", *"12345"])
-            for (_, _, end), (_, start, _) in zip(labels, labels[1:]):
-                self.assertGreater(start - end, 2)
+            self.assertEqual([words for words, _, _ in call(tab, RULER)], ["Siren", *"12345"])
+            self.assert_labels_apart(tab)
+
+    def test_every_name_and_house_button_is_whole_and_uncovered_at_any_width_and_font(self):
+        for yard, sirens in YARDS.items():
+            with sound.Tab(yard) as tab:
+                tab.press(["m", *sirens, "s", "Escape"])
+                for font in [16, 18, 20, 22, 24]:
+                    for width in widths(font):
+                        with self.subTest(yard=yard, width=width, font=font):
+                            set_screen(tab, width, font)
+                            self.assertEqual(call(tab, FAULTS), [])
+                            self.assert_labels_apart(tab)
 
 
 if __name__ == "__main__":
