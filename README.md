@@ -6,7 +6,7 @@ It's written in Stet, whose pages are experimental. It has only been tried in Ch
 
     stet run --watch      # serves it at http://127.0.0.1:8080, and needs Node 22.15 or later
     stet test             # runs the tests, some of them in Chromium
-    stet test --scripts   # also checks the sound and the grid lines, which needs Python 3.8 or later
+    stet test --scripts   # also checks the sound, the grid lines and large text, which needs Python 3.8 or later
     stet prove            # proves the claims
     stet release          # writes the site to site/dist
 
@@ -41,6 +41,10 @@ These must always hold:
 - Every entry sits in the column of its own beat, and none is cut off.
 - The same trial has the same timeline, however you come to it.
 - Nothing gives away a chorus that's still playing. So while one plays, even for a second time, its timeline is fitted to the beats heard so far. It begins with three columns, and gains one as each beat after 2 sounds.
+
+## Small screens and large text
+
+At any width from 320 pixels, with any browser font from 16 to 24, every dog's name and house button is whole, uncovered and on the screen, and the page doesn't scroll sideways. No label on the timeline's ruler touches the next. The text follows the font, so the dogs take more rows where they must, and the map is taller. Where six dogs only just fit beside the notebook, they stay in one row, with a phone's smaller names.
 
 ## Hints
 
@@ -151,6 +155,7 @@ A yard's *book*, or casebook, holds all that you've done in it.
 
 - All that the page shows and does, including the timeline, dragging, saving, and two tabs at once.
 - Where each howl and label falls on the timeline, that none is cut off, the panel's height, and that every way to a trial gives the same timeline. test/grid.py looks at the grid lines in pictures of the built page, at eight widths from 320 to 1,920 pixels.
+- That names and house buttons are whole and uncovered. test/large_text.py lays out a yard of each size, with five fonts at eleven widths.
 - That nothing gives away a chorus that's still playing, including the timeline's columns. package.stet lets only the stage read a saved book.
 - That there's always a hint to give, and that doing as they say ends with the yard solved. Each step is proved to be a sound one, and the whole way is played on generated yards of up to six dogs, the trail's six, and a wild one of each pack.
 - Which hint comes first: the dog, the order of the facts, the evenest trial and its two numbers, the nearest set of starters, and the ties. They're compared with a slow model. Which hints are counted, which advice counts as the same, and when a hint is withdrawn, are tested by example.
@@ -161,7 +166,7 @@ A yard's *book*, or casebook, holds all that you've done in it.
 
 ## The code
 
-It's all in site/src, apart from the scripts for the sound and the grid lines, in test/.
+It's all in site/src, apart from the scripts for the sound, the grid lines and large text, in test/.
 
 | Where | What |
 |-|-|

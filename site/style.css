@@ -54,3 +54,9 @@ dialog.confirm h2 { margin-bottom: 1rem; }
   .app:has(.unsaved) { padding-inline: 1rem 0; }
   .masthead h1 { font-size: 1.1rem; }
 }
+
+/* A phone with large text. */
+@media (width < 19rem) {
+  .masthead { flex-wrap: wrap; padding-block: 0.4rem; }
+  .masthead h1 { flex-basis: 100%; }
+}

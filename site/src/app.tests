@@ -80,6 +80,15 @@ test "the largest yard fits a phone" {
   }
 }
 
+test "with the usual font, a phone has four dogs to a row, and a laptop has six" {
+  (yard, width, rows) = each(("long_night", 360, "4 4 2"), ("two_sleds", 1024, "6"))
+  tab = open_tab("/?yard={yard}")
+  tab.resize(width, 2400)
+  var counts = Map<Text, Int>()
+  for box in tab.bounding_boxes(css(".stand")) { counts.get_or_insert(box.y.to_fixed(0), 0) += 1 }
+  expect counts.values().map(count => "{count}").join(" ") == rows
+}
+
 test "random play never breaks the page" {
   set_time_limit(2m)
   tab = open_tab(each("/", "/?yard=the_gossip"))

@@ -55,6 +55,12 @@
 .contradicted .needs { background: #d02f26; color: #fff; }
 .contradicted .name::after { content: " ✕"; color: var(--wrong); }
 
+/* Large text on a phone needs a taller ring, or one dog's threshold covers the next one's name. */
+@media (width < 19rem) {
+  .map { margin-block: 0.6rem; }
+  .map > svg { aspect-ratio: 9 / 10; }
+}
+
 @media (prefers-reduced-motion: no-preference) {
   :global(.ringing) > .shaft { animation: travel 0.4s linear infinite; }
 }

@@ -56,7 +56,7 @@ pub view MapDrawing() {
     on.pointerup={finish(event)}
     on.pointercancel={@stroke = none}
   >
-    <svg viewBox="0 0 {ring.width} {ring.height}" aria-hidden="true">
+    <svg viewBox="0 0 {ring.width} {ring.height}" preserveAspectRatio="none" aria-hidden="true">
       for dog, drawn in stage.book.map key dog {
         for friend in drawn.friends { <Friendship friend={friend} listener={dog}/> }
       }

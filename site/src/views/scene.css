@@ -20,7 +20,8 @@ hgroup p { margin: 0; color: #d5def7; }
 
 .pack.crowded { --dog-height: 6.4rem; padding-block: 0.8rem 0.7rem; }
 
-.stand { display: grid; justify-items: center; align-content: end; width: calc(100% / var(--columns)); }
+/* A stand is never narrower than its name and house button, so the dogs take more rows instead. */
+.stand { display: grid; justify-items: center; align-content: end; width: calc(100% / var(--columns)); min-width: min-content; }
 .dog { position: relative; width: min(100%, var(--dog-height) * 12 / 13); padding: 0; background: none; transition: translate 0.15s; }
 .dog:hover { translate: 0 -3px; }
 .dog > :global(.figure) { display: block; width: 100%; height: auto; }
@@ -69,9 +70,17 @@ hgroup p { margin: 0; color: #d5def7; }
 .door[aria-pressed="true"] { background: var(--lamp); color: #3a2410; }
 button:focus-visible { outline: 3px solid #fff; box-shadow: 0 0 0 6px #121b3b; }
 
+/* A full row stays one row beside the notebook, by taking a phone's smaller names. */
+.pack.full { container-type: inline-size; }
+
+@container (width < 35.2rem) {
+  .tag { font-size: 0.75rem; }
+  .tag span { padding-inline: 0.45rem 0.2rem; }
+}
+
 @media (width < 40rem) {
   .pack, .pack.crowded { --dog-height: 6rem; gap: 0.4rem 0; padding: 0.6rem 0.25rem 0.8rem; }
-  .stand { width: 25%; }
+  .stand { width: max(25%, 5.2rem); }
   .entry { font-size: 0.7rem; }
   .siren { left: 0; width: 1.7rem; height: 1.7rem; }
   .tag { font-size: 0.75rem; }

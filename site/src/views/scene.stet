@@ -27,7 +27,12 @@ pub view Scene() {
       </hgroup>
       <Goals class="scoreboard"/>
     </header>
-    <ul class="pack" class.crowded={@size > row_length} style.--columns={@columns}>
+    <ul
+      class="pack"
+      class.full={@size == row_length}
+      class.crowded={@size > row_length}
+      style.--columns={@columns}
+    >
       for dog in game.dogs { <Stand dog={dog}/> }
     </ul>
   </section>

@@ -3,8 +3,12 @@
 
 .ruler, .track { display: grid; grid-template-columns: repeat(var(--beats), minmax(0, 1fr)); }
 .ruler { margin-inline-start: var(--names); color: var(--muted-foreground); font-size: 0.75rem; }
-.ruler span { padding-inline-start: 0.45rem; border-radius: 4px 4px 0 0; white-space: nowrap; }
-.ruler span:first-child { padding: 0; }
+.ruler span { padding-inline-start: min(0.45rem, 30%); border-radius: 4px 4px 0 0; white-space: nowrap; }
+
+/* Where "Siren" is wider than its column, it spills over the names, and not over "1". */
+.ruler span:first-child { display: flex; justify-content: flex-end; padding: 0; }
+.ruler span:first-child::after { content: ""; flex: 1; }
+
 .ruler .now { background: var(--muted); color: #fff; font-weight: 700; }
 
 ul { margin: 0; padding: 0; list-style: none; }
