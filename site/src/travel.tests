@@ -1,6 +1,7 @@
 import test_tabs { css, open_blank_tab, open_tab, wait }
 import ./playing {
-  Silence, choose, draw, entries, map_first_snow, run_trial, set_up, summary, title, turn_to,
+  Silence, choose, draw, entries, first_hint, map_first_snow, notices, run_trial, set_up,
+  skim_trial, summary, title, turn_to,
 }
 import ./sound/speaker { Speaker }
 
@@ -105,6 +106,47 @@ test "the page opens at the last yard, unless a link names another" {
   expect title(open_tab("/")) == "Two Sleds"
   expect title(open_tab("/?yard=nowhere")) == "Two Sleds"
   expect title(open_tab("/?yard=old_hands")) == "Old Hands"
+}
+
+const no_such_yard = "That link names no yard."
+
+test "a broken link opens the yard that no link would, and says so" {
+  link = "/?yard={each("small-7.", "nonsense", "small-100000")}"
+  tab = open_tab(link)
+  expect title(tab) == "First Snow" and notices(tab) == [no_such_yard]
+  expect tab.address().ends_with("?yard=first_snow")
+  tab.visit("/?yard=small-8")
+  skim_trial(tab, "S")
+  tab.visit(link)
+  expect title(tab) == "Wild Yard 8" and notices(tab) == [no_such_yard]
+  expect tab.address().ends_with("?yard=small-8")
+}
+
+test "a sound link, or an empty one, gets no message" {
+  (name, yard) = each(("small-7", "Wild Yard 7"), ("small-007", "Wild Yard 7"), ("", "First Snow"))
+  tab = open_tab("/?yard={name}")
+  expect title(tab) == yard and notices(tab).is_empty()
+  expect not tab.address().contains("first_snow")
+}
+
+type Sequel = trial | arrow | check | hint | fresh_start | round_trip
+
+test "the message about a link stays until a move is made, or another yard opens" {
+  tab = open_tab("/?yard=nonsense")
+  set_up(tab, "S..I")
+  choose(tab, "First Snow")
+  skim_trial(open_tab("/"), ".S..")
+  expect notices(tab) == [no_such_yard]
+  match Sequel.all[each(0..Sequel.all.size)] {
+    :trial => skim_trial(tab, "S...")
+    :arrow => draw(tab, "CA")
+    :check => tab.click("Check my map")
+    :hint => _ = first_hint(tab)
+    :fresh_start => for label in ["Yards", "Start First Snow over", "Erase"] { tab.click(label) }
+    :round_trip => for yard in ["Two Sleds", "First Snow"] { choose(tab, yard) }
+  }
+
+  expect notices(tab).is_empty()
 }
 
 test "starting over asks first" {
