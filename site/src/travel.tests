@@ -129,6 +129,26 @@ test "a sound link, or an empty one, gets no message" {
   expect not tab.address().contains("first_snow")
 }
 
+test "however a link is mangled, it opens its own yard, or says that it names none" {
+  (name, yard) = each(("two_sleds", "Two Sleds"), ("small-7", "Wild Yard 7"))
+  mark = each("", ".", ")", "-", "x", "%20", "%", "%ff", "%00")
+  tab = open_blank_tab()
+  for link in [
+    mark + name,
+    name + mark,
+    name[..5] + mark + name[5..],
+    name[..name.size - 1] + mark,
+  ] {
+    tab.visit("/?yard={link}")
+    if link == name {
+      expect title(tab) == yard and notices(tab).is_empty()
+    } else {
+      expect title(tab) == "First Snow" and notices(tab) == [no_such_yard]
+      expect tab.address().ends_with("?yard=first_snow")
+    }
+  }
+}
+
 type Sequel = trial | arrow | check | hint | fresh_start | round_trip
 
 test "the message about a link stays until a move is made, or another yard opens" {
