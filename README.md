@@ -30,6 +30,7 @@ The brief left these open, so they were decided here.
 - A yard has three stars: for the true map, for reaching it with no wrong guess or hint, and for meeting the target. The first and the last together solve the yard.
 - A check is a wrong guess only if the map is complete, fits all your trials, gives no dog more friends than you were told, and is still wrong. You're then shown a trial that catches it out. A map that's confirmed is locked, until you start the yard over.
 - A yard never changes, since links and saved work know it only by its name. A new yard needs a new name.
+- A link that names no yard opens the one that would open with no link, and puts that in the address. The page says "That link names no yard." until you make a move or open another yard. An empty name counts as no link.
 - Your yes applies only to the yard that you were asked about. If another yard opens while "Start over?" or "Take a hint?" is open, the question lapses, as if you had cancelled it.
 
 ## The timeline

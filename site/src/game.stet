@@ -9,13 +9,19 @@ pub var yard = first_yard()
 pub live puzzle = @yard.puzzle()
 pub live dogs = all_dogs(@puzzle.size())
 
+// Whether this yard opened in place of one that a link failed to name.
+pub var is_stand_in = not link().is_empty() and yards.from_key(link()) is none
+
+fn link() -> Text { router.query("yard") else "" }
+
 // A link decides where the page opens, and otherwise the player carries on where they were.
 fn first_yard() -> Yard {
-  if yards.from_key(router.query("yard") else "") is some(linked) { return linked }
+  if yards.from_key(link()) is some(linked) { return linked }
   shelf.last_yard else :trail(:first_snow)
 }
 
 pub fn open(next: Yard) {
+  if next != @yard { @is_stand_in = false }
   @yard = next
   shelf.bookmark(next)
 }

@@ -17,6 +17,9 @@ var desk = Desk(parse(@seen))
 // The yards in which another tab's work has displaced moves that weren't saved.
 pub var lost_in = List<Yard>()
 
+// Whether a move has been made in this tab, saved or not.
+pub var has_moved = false
+
 live other_tabs = storage.watch(storage_key, on.outside_change: catch_up())
 live shown = @desk.shown()
 
@@ -41,6 +44,7 @@ pub fn change<R: Owned>(yard: Yard, puzzle: Puzzle, make_change: pure fn(edit Ca
   var changed = book(yard, puzzle)
   outcome = make_change(edit changed)
   @desk.file(yard, puzzle, changed)
+  @has_moved = true
   save(yard)
   outcome
 }
@@ -48,6 +52,7 @@ pub fn change<R: Owned>(yard: Yard, puzzle: Puzzle, make_change: pure fn(edit Ca
 pub fn erase(yard: Yard, puzzle: Puzzle) {
   catch_up()
   @desk.erase(yard, puzzle)
+  @has_moved = true
   save(yard)
 }
 

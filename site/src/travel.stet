@@ -18,9 +18,10 @@ pub fn go_to(yard: Yard) {
 fn show_address() { router.replace("?yard={game.yard.key()}") }
 
 // The page may open at the last yard, with no link to it. On the trail the address is left alone,
-// so that a bookmark of it goes on leading to wherever the player has got to.
-task name_wild_yard {
-  if game.yard is :wild(_, _) { show_address() }
+// so that a bookmark of it goes on leading to wherever the player has got to. A broken link is
+// always replaced.
+task name_first_yard {
+  if game.is_stand_in or game.yard is :wild(_, _) { show_address() }
 }
 
 pub fn go_wild(pack: Pack) { go_to(:wild(pack, Random.below(yards.seed_count))) }

@@ -1,4 +1,4 @@
-// What the page has to say about the player's saved work.
+// What the page has to say about the player's saved work, and the link that they came by.
 import ../game
 import ../shelf
 
@@ -11,6 +11,7 @@ pub view Notices() {
   }
 
   <div id="notices" class="notices" role="status">
+    if game.is_stand_in and not shelf.has_moved { <p>"That link names no yard."</p> }
     if shelf.is_all_damaged(game.yard, game.puzzle) { <p>"Your saved work couldn't be read."</p> }
     if shelf.is_damaged(game.yard, game.puzzle) {
       <p>"Your saved work for {game.yard.title()} couldn't be read."</p>
