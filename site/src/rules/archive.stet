@@ -1,5 +1,6 @@
 // The text that's kept in storage. Each book stays as text here, so that it's read by itself.
 import json { Json, RawJson }
+import ./casebook { Casebook }
 import ./yards
 
 pub data Archive {
@@ -34,8 +35,8 @@ pub fn salvage(text: Str) -> Archive {
     }
 
     if yards.from_key(word) is not none {
-      written = first_object(value)
-      found.books[word] = RawJson.read_json(written) else json.encode_raw(written)
+      // A book that can't be read may have run on into others, so a null stands for it.
+      found.books[word] = json.encode_raw(decode<Casebook>(first_object(value)))
     }
   }
 

@@ -59,3 +59,14 @@ test "nor do they if one mark is added, dropped or changed, anywhere in it" {
     }
   }
 }
+
+// A book that has lost its last brace runs on into the books after it.
+test "damage that's been salvaged once can't bring back an old copy of another yard's book" {
+  (first, second) = (sample_yards()[0], sample_yards()[1])
+  unclosed = json.encode(sample_book(0, 4)).strip_suffix("}") else panic("a book is an object")
+  books = `"first_snow":` + unclosed + `,"two_sleds":` + json.encode(sample_book(1, 6))
+  var desk = Desk(parse(`{"books":{` + books + "}}"))
+  desk.erase(first, sample_puzzles[0])
+  desk.erase(second, sample_puzzles[1])
+  expect parse(desk.shown().text() + "!").book(second, sample_puzzles[1]) == Casebook(6)
+}
