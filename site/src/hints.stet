@@ -13,7 +13,7 @@ data Situation {
   yard: Yard,
   map: List<Ear>,
   is_confirmed: Bool,
-  trials_heard: Size,
+  trials_heard: List<Trial>,
   has_hints: Bool,
   setup: Trial,
   choruses_ended: Int,
@@ -23,7 +23,7 @@ live situation = Situation {
   yard: game.yard,
   map: stage.book.map,
   is_confirmed: stage.book.is_confirmed,
-  trials_heard: stage.book.trials.size,
+  trials_heard: stage.book.trials,
   has_hints: not stage.book.hints.is_empty(),
   setup: stage.setup,
   choruses_ended: stage.endings,

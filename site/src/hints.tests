@@ -115,3 +115,14 @@ test "two tabs that agree to the same hint count it once" {
     expect hint_shown(tab) == first_question and hint_count(tab) == "1 hint"
   }
 }
+
+test "a hint goes when another tab's trial takes the place of one that wasn't saved" {
+  (tab, other) = (open_tab("/"), open_tab("/"))
+  _ = first_hint(tab)
+  tab.set_storage_full(true)
+  skim_trial(tab, "..S.")
+  expect next_hint(tab) == "Aspen must listen to Cinder."
+  tab.set_storage_full(false)
+  skim_trial(other, ".S..")
+  expect hint_shown(tab) == ""
+}
