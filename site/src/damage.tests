@@ -122,7 +122,7 @@ test "a damaged wild yard is still listed, and says so in its own name" {
   tab = open_blank_tab()
   tab.store(:local, "casebooks", `{"books":{"small-7":7,"first_snow":` + sound_book + "}}")
   tab.visit("/")
-  expect trials(tab) == "A" and tab.count(css(".notices > *")) == 0
+  expect trials(tab) == "A" and tab.count(css(".warnings > *")) == 0
   choose(tab, "Wild Yard 7")
   expect notices(tab) == ["Your saved work for Wild Yard 7 couldn't be read."]
 }

@@ -120,4 +120,4 @@ pub fn trials(tab: BrowserTab) -> Text {
 }
 
 // What the page has to say about saved work and links.
-pub fn notices(tab: BrowserTab) -> List<Text> { tab.texts(css(".notices p")) }
+pub fn notices(tab: BrowserTab) -> List<Text> { tab.texts(css(".warnings p")) }

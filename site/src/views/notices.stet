@@ -7,10 +7,10 @@ pub view Notices() {
   task show_loss {
     restart on shelf.lost_in
 
-    if not shelf.lost_in.is_empty() { Window.scroll_into_view("notices") }
+    if not shelf.lost_in.is_empty() { Window.scroll_into_view("warnings") }
   }
 
-  <div id="notices" class="notices" role="status">
+  <div id="warnings" class="warnings" role="status">
     if game.is_stand_in and not shelf.has_moved { <p>"That link names no yard."</p> }
     if shelf.is_all_damaged(game.yard, game.puzzle) { <p>"Your saved work couldn't be read."</p> }
     if shelf.is_damaged(game.yard, game.puzzle) {
