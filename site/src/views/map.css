@@ -55,8 +55,8 @@
 .contradicted .needs { background: #d02f26; color: #fff; }
 .contradicted .name::after { content: " ✕"; color: var(--wrong); }
 
-/* Large text on a phone needs a taller ring, or one dog's threshold covers the next one's name. */
-@media (width < 19rem) {
+/* Where the text is large for the width, the ring is taller, so that nothing covers a name. */
+@media (width < 21rem) {
   .map { margin-block: 0.6rem; }
   .map > svg { aspect-ratio: 9 / 10; }
 }

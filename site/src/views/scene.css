@@ -8,6 +8,7 @@ hgroup p { margin: 0; color: #d5def7; }
 
 .pack {
   --dog-height: 9.5rem;
+  container-type: inline-size;
   display: flex;
   flex-wrap: wrap;
   justify-content: center;
@@ -71,18 +72,21 @@ hgroup p { margin: 0; color: #d5def7; }
 button:focus-visible { outline: 3px solid #fff; box-shadow: 0 0 0 6px #121b3b; }
 
 /* A full row stays one row beside the notebook, by taking a phone's smaller names. */
-.pack.full { container-type: inline-size; }
-
 @container (width < 35.2rem) {
-  .tag { font-size: 0.75rem; }
-  .tag span { padding-inline: 0.45rem 0.2rem; }
+  .full .tag { font-size: 0.75rem; }
+  .full .tag span { padding-inline: 0.45rem 0.2rem; }
 }
 
 @media (width < 40rem) {
   .pack, .pack.crowded { --dog-height: 6rem; gap: 0.4rem 0; padding: 0.6rem 0.25rem 0.8rem; }
-  .stand { width: max(25%, 5.2rem); }
+  .stand { width: max(25%, 4.95rem); }
   .entry { font-size: 0.7rem; }
   .siren { left: 0; width: 1.7rem; height: 1.7rem; }
   .tag { font-size: 0.75rem; }
   .tag span { padding-inline: 0.45rem 0.2rem; }
+}
+
+/* Tighter names keep four dogs to a row at 360 pixels, even beside a scroll bar. */
+@container (width < 20.8rem) {
+  .pack .tag span { padding-inline: 0.35rem 0.1rem; }
 }
