@@ -90,6 +90,7 @@ Nothing is repaired, but the damaged text stays in storage. A book that a move r
 - **If two tabs changed the same yard while one couldn't save, the saved work wins in that yard.** The other tab's unsaved moves there are lost, and it says so until you dismiss that or reload. Its other yards lose nothing, and saving goes on.
 - Moves that are still unsaved go when the tab is closed or reloaded.
 - Damage isn't noticed if it leaves a book that could have been saved, or takes a yard's name away with it. That yard then loses work with no message.
+- A book with a field that this release doesn't know counts as damaged. So if a later release adds one, a tab that's still open on this one will say that it couldn't read that yard.
 - It's in the browser's ordinary storage. A browser that's killed can lose the last minute of moves, and two tabs that save within milliseconds can lose one.
 
 ## What's proved
@@ -136,6 +137,12 @@ A yard's *book*, or casebook, holds all that you've done in it.
 - The page starts a yard over, or lets a hint cost its star, only after you've said yes to a question about that same yard. That the question's words name it, and that it lapses, are only tested.
 - Saving a move leaves every other yard's book alone, and every wild yard that has a book is listed. Both rely on each yard being saved under a name of its own, which is only tested.
 
+**Saving**
+
+- A save writes back every yard that has no unsaved move just as it was read, even a damaged one, and keeps any damaged book that it replaces.
+- When a tab takes in what another has saved, each of its unsaved books is kept, is in storage already, or has its yard reported as losing moves. It's never dropped unless that same yard's saved work has changed, and never kept to overwrite new work that fits the yard.
+- When the rules say that all is saved, the tab's books are the ones that it last read or wrote.
+
 **Hints**
 
 - A hint uses no secret of the yard. It depends only on your own moves, the choruses that you've heard, and what you've been told: the most friends that a dog has, the target, and whether your map is confirmed.
@@ -159,6 +166,8 @@ A yard's *book*, or casebook, holds all that you've done in it.
 - That names and house buttons are whole and uncovered. test/large_text.py lays out a yard of each size, with five fonts at eleven widths.
 - That nothing gives away a chorus that's still playing, including the timeline's columns. package.stet lets only the stage read a saved book.
 - That there's always a hint to give, and that doing as they say ends with the yard solved. Each step is proved to be a sound one, and the whole way is played on generated yards of up to six dogs, the trail's six, and a wild one of each pack.
+- Reading and writing the storage, and the messages about it. Two tabs are compared with a model as the storage fills and empties. That damage to one yard's text spares the others is tried with drawn damage, and with a stray mark at every place in it.
+- Which yard a link opens, and the message if it names none.
 - Which hint comes first: the dog, the order of the facts, the evenest trial and its two numbers, the nearest set of starters, and the ties. They're compared with a slow model. Which hints are counted, which advice counts as the same, and when a hint is withdrawn, are tested by example.
 - That no clue is shown which another implies, and their order.
 - That yards don't change. The six are pinned friend by friend, and so are 43 seeds of each pack. One page test opens saved work in a wild yard, on the JavaScript that players get.
@@ -171,9 +180,9 @@ It's all in site/src, apart from the scripts for the sound, the grid lines and l
 
 | Where | What |
 |-|-|
-| rules/ | The game, with no vars or views. Begin with chorus.stet. laws.stet and telling.stet are only proofs, and yards.stet has spoilers |
-| game, stage, notes, hints, travel, shelf, keys | The open yard, the trial that's playing, the map, asking for a hint, moving between yards, saving and shortcuts |
+| rules/ | The game, with no vars or views. Begin with chorus.stet. filing.stet and archive.stet are about saved work, laws.stet and telling.stet are only proofs, and yards.stet has spoilers |
+| game, stage, notes, hints, questions, travel, shelf, keys | The open yard, the trial that's playing, the map, asking for a hint, asking for a yes, moving between yards, saving and shortcuts |
 | sound/ | The voices, and the Web Audio synthesizer, behind a port that tests can listen to |
 | views/ | What's drawn, with a style sheet beside each file that needs one |
 
-The page uses Stet's look, icons, dialogs, tabs, tooltips and shortcuts, and extra/data_table for the logbook. A dog's clues don't use extra/data_table: they're a diagram of up to nine narrow columns, headed by the buttons that edit the map, and that package's columns are at least 48 pixels wide, which wouldn't fit a phone. extra/undo is left out because the owner wants no Undo, and toasts because each message has a place beside what it's about.
+The page uses Stet's look, icons, dialogs, tabs, tooltips and shortcuts, and extra/data_table for the logbook. A dog's clues don't use extra/data_table: they're a diagram of up to nine narrow columns, headed by the buttons that edit the map, and that package's columns are at least 48 pixels wide, which wouldn't fit a phone. extra/undo is left out because the owner wants no Undo, and toasts because each message has a place beside what it's about, or has to stay and cover nothing. The casebooks aren't in a `storage.slot`, since one that has failed to save can't be merged with another tab's work.
