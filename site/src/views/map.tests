@@ -9,7 +9,7 @@ with test_tabs, Speaker = Silence {}
 // The yard of ten, where the dogs stand closest together. The whole map is in the window.
 fn open_crowded_map(width: Int) -> BrowserTab {
   tab = open_blank_tab()
-  tab.resize(width, 1400)
+  tab.resize(width, 1700)
   tab.add_touch_screen()
   tab.visit("/?yard=long_night")
   tab
