@@ -2,7 +2,7 @@
 
 A deduction game about sled dogs, in a web page that synthesizes its own sound. Each husky joins a howl once enough of its own friends have started. You find out who listens to whom, and then raise the whole yard with as few starters as you can.
 
-It's written in Stet, whose pages are experimental. It has only been tried in Chromium.
+It's written in Stet, whose pages are experimental.
 
     stet run --watch      # serves it at http://127.0.0.1:8080, and needs Node 22.15 or later
     stet test             # runs the tests, some of them in Chromium
@@ -85,13 +85,23 @@ A *move* is whatever writes in a yard's casebook: a trial, a mark on the map, a 
 
 Nothing is repaired, but the damaged text stays in storage. A book that a move replaces goes in the list `unread`, within the key `casebooks`. If a save would change that key's text in any other way, as when it isn't JSON, it's first copied to `casebooks.unread`, or `casebooks.unread.2` and so on. Nothing is saved until there's room for that copy.
 
-### Its limits
+## Limits
+
+**Saved work**
 
 - **If two tabs changed the same yard while one couldn't save, the saved work wins in that yard.** The other tab's unsaved moves there are lost, and it says so until you dismiss that or reload. Its other yards lose nothing, and saving goes on.
 - Moves that are still unsaved go when the tab is closed or reloaded.
 - Damage isn't noticed if it leaves a book that could have been saved, or takes a yard's name away with it. That yard then loses work with no message.
 - A book with a field that this release doesn't know counts as damaged. So if a later release adds one, a tab that's still open on this one will say that it couldn't read that yard.
 - It's in the browser's ordinary storage. A browser that's killed can lose the last minute of moves, and two tabs that save within milliseconds can lose one.
+
+**Sound, keys and screens**
+
+- Muting in one tab doesn't cut off a chorus in another.
+- A dog's key follows the letter that's typed, so it does nothing on a Russian layout.
+- After Enter on Skip or Clear, no button has the keyboard's focus.
+- At 320 pixels with a font of 24, the "Listens to" buttons in a yard of ten are only 11 pixels wide.
+- No screen reader has been tried, and no browser but Chromium.
 
 ## What's proved
 
