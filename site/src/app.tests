@@ -1,5 +1,5 @@
 import test_tabs { css, open_tab }
-import ./playing { Silence, commentary, draw, entries, run_trial, skim_trial, turn_to }
+import ./playing { Silence, commentary, draw, entries, map_it_takes_two, run_trial, skim_trial }
 
 with test_tabs, Speaker = Silence {}
 
@@ -56,13 +56,7 @@ test "a yard with thresholds is played from start to finish" {
   expect entries(tab)[1] == "stayed quiet"
   run_trial(tab, "S...S")
   expect entries(tab)[1] == "joined on beat 1"
-  draw(tab, "DA AB EB BC DC BD CD AE CE")
-  for dog in ["Biscuit", "Cinder", "Denali"] {
-    turn_to(tab, dog)
-    tab.click("{dog} needs 2")
-  }
-
-  tab.click("Check my map")
+  map_it_takes_two(tab)
   run_trial(tab, "...S.")
   expect tab.is_visible("You solved It Takes Two in 3 trials.")
   expect tab.count(css(".victory .earned")) == 3

@@ -1,17 +1,13 @@
 import test_tabs { BrowserTab, css, open_tab, wait }
 import ./playing {
-  Silence, commentary, draw, entries, first_hint, hint_count, hint_shown, next_hint, set_up,
-  skim_trial, summary, turn_to,
+  Silence, choose, commentary, draw, entries, first_hint, hint_count, hint_shown, map_first_snow,
+  next_hint, set_up, skim_trial, star_count, start_yard_over, summary, turn_to,
 }
 import ./sound/speaker { Speaker }
 
 with test_tabs, Speaker = Silence {}
 
 const first_question = "Will Aspen join on beat 1? Explanations: 1 yes, 2 no."
-
-fn start_over(tab: BrowserTab) {
-  for label in ["Yards", "Start First Snow over", "Erase"] { tab.click(label) }
-}
 
 type Change = map_here | map_elsewhere | setup | yard | trial_elsewhere | erased_elsewhere
 
@@ -24,9 +20,9 @@ test "a change withdraws a hint, and undoing the change doesn't bring it back" {
       :map_here => draw(tab, "AD")
       :map_elsewhere => draw(other, "AD")
       :setup => tab.click("Take Denali indoors")
-      :yard => for label in ["Yards", yard] { tab.click(label) }
+      :yard => choose(tab, yard)
       :trial_elsewhere => skim_trial(other, ".S..")
-      :erased_elsewhere => start_over(other)
+      :erased_elsewhere => start_yard_over(other, "First Snow")
     }
 
     expect hint_shown(tab) == ""
@@ -74,7 +70,7 @@ test "being told to check the map is free, and lapses once it's confirmed" {
   draw(tab, "CA AB DC CD")
   expect next_hint(tab) == "Check your map." and hint_count(tab) == ""
   tab.click("Check my map")
-  expect hint_shown(tab) == "" and tab.count(css(".scoreboard .earned")) == 2
+  expect hint_shown(tab) == "" and star_count(tab) == 2
 }
 
 test "after a wrong guess, a hint doesn't ask" {
@@ -86,8 +82,7 @@ test "after a wrong guess, a hint doesn't ask" {
 
 test "if skipping the chorus solves the yard, there's no hint to count" {
   tab = open_tab("/")
-  draw(tab, "CA AB DC CD")
-  tab.click("Check my map")
+  map_first_snow(tab)
   expect next_hint(tab) == "Start Cinder." and next_hint(tab) == "Sound the siren."
   expect entries(tab).is_empty() and hint_count(tab) == "2 hints"
   set_up(tab, "...S")
@@ -98,11 +93,10 @@ test "if skipping the chorus solves the yard, there's no hint to count" {
 test "a yes can't take a star that another tab earned while the question was open" {
   (tab, other) = (open_tab("/"), open_tab("/"))
   tab.click("Hint")
-  draw(other, "CA AB DC CD")
-  other.click("Check my map")
+  map_first_snow(other)
   tab.click("Take the hint")
   expect hint_shown(tab) == "Start Cinder." and commentary(tab).starts_with("Siren for Cinder.")
-  expect tab.count(css(".scoreboard .earned")) == 2
+  expect star_count(tab) == 2
 }
 
 test "two tabs that agree to the same hint count it once" {

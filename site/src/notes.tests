@@ -1,5 +1,5 @@
 import test_tabs { BrowserTab, css, open_blank_tab, open_tab, wait }
-import ./playing { Silence, clue_lines, draw, run_trial, set_up, turn_to, summary }
+import ./playing { Silence, clue_lines, draw, map_first_snow, run_trial, set_up, summary, turn_to }
 import ./sound/speaker { Speaker }
 
 with test_tabs, Speaker = Silence {}
@@ -125,8 +125,7 @@ test "a finger draws an arrow, and the next tap still opens a page" {
 
 test "a confirmed map can't be drawn on" {
   tab = open_tab("/")
-  draw(tab, "CA AB DC CD")
-  tab.click("Check my map")
+  map_first_snow(tab)
   tab.drag("Study Cinder", "Study Aspen")
   expect has_arrow(tab, "Cinder to Aspen") and tab.count(css(".arrow")) == 4
 }

@@ -45,6 +45,22 @@ pub fn draw(tab: BrowserTab, pairs: Str) {
   }
 }
 
+// Draws a whole map on a blank one, and checks it. It has a word for each dog from Aspen onward,
+// such as "2BE" for one that needs 2 of Biscuit and Echo.
+pub fn check_map(tab: BrowserTab, ears: Str) {
+  for dog, ear in ears.words().list() {
+    turn_to(tab, name(dog))
+    for friend in ear[1..].bytes { tab.click("{name(dog)} listens to {name(friend - 'A')}") }
+    if ear[0] != '1' { tab.click("{name(dog)} needs {ear[..1]}") }
+  }
+
+  tab.click("Check my map")
+}
+
+pub fn map_first_snow(tab: BrowserTab) { check_map(tab, "1C 1A 1D 1C") }
+
+pub fn map_it_takes_two(tab: BrowserTab) { check_map(tab, "1D 2AE 2BD 2BC 1AC") }
+
 // What the timeline says about each dog.
 pub fn entries(tab: BrowserTab) -> List<Text> { tab.texts(css(".track")) }
 
@@ -54,6 +70,9 @@ pub fn commentary(tab: BrowserTab) -> Text { tab.texts(css(".controls p")).join(
 pub fn clue_lines(tab: BrowserTab) -> List<Text> { tab.texts(css(".clue")) }
 
 pub fn summary(tab: BrowserTab) -> Text { tab.texts(css(".dog-page h3")).join("") }
+
+// The words beside "Check my map".
+pub fn verdict_of(tab: BrowserTab) -> Text { tab.texts(css(".checker p")).join("") }
 
 pub fn hint_shown(tab: BrowserTab) -> Text { tab.texts(css(".hint")).join("") }
 
@@ -81,23 +100,20 @@ pub fn choose(tab: BrowserTab, label: Str) {
   tab.click(label)
 }
 
-pub fn star_count(tab: BrowserTab) -> Int { tab.count(css(".scoreboard .earned")) }
-
-pub fn map_first_snow(tab: BrowserTab) {
-  draw(tab, "CA AB DC CD")
-  tab.click("Check my map")
+// Starts the open yard over, which has this title, and says yes.
+pub fn start_yard_over(tab: BrowserTab, yard: Str) {
+  choose(tab, "Start {yard} over")
+  tab.click("Erase")
 }
+
+pub fn goals(tab: BrowserTab) -> List<Text> { tab.texts(css(".scoreboard li")) }
+
+pub fn star_count(tab: BrowserTab) -> Int { tab.count(css(".scoreboard .earned")) }
 
 // Earns all three stars there, and stays.
 pub fn solve_it_takes_two(tab: BrowserTab) {
   tab.visit("/?yard=it_takes_two")
-  draw(tab, "DA AB EB BC DC BD CD AE CE")
-  for dog in ["Biscuit", "Cinder", "Denali"] {
-    turn_to(tab, dog)
-    tab.click("{dog} needs 2")
-  }
-
-  tab.click("Check my map")
+  map_it_takes_two(tab)
   skim_trial(tab, "...S.")
   tab.click("Stay a while")
 }

@@ -1,6 +1,6 @@
 import random
 import test_tabs { BrowserTab, css, open_tab }
-import ./playing { Silence, choose, draw, notices, skim_trial, title, trials }
+import ./playing { Silence, choose, draw, notices, skim_trial, start_yard_over, title, trials }
 import ./sound/speaker { Speaker }
 
 with test_tabs, Speaker = Silence {}
@@ -58,8 +58,7 @@ const titles: List<Text> = ["First Snow", "Two Sleds"]
 fn make(tab: BrowserTab, move: Move) {
   if title(tab) != titles[move.yard] { choose(tab, titles[move.yard]) }
   if move.starter is some(dog) { return skim_trial(tab, ".".repeat(dog) + "S") }
-  choose(tab, "Start {titles[move.yard]} over")
-  tab.click("Erase")
+  start_yard_over(tab, titles[move.yard])
 }
 
 // Plays these moves in two tabs, beside a model in which a yard's work is a list of initials.

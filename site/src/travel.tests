@@ -1,7 +1,7 @@
 import test_tabs { css, open_blank_tab, open_tab, wait }
 import ./playing {
-  Silence, choose, draw, entries, first_hint, map_first_snow, notices, run_trial, set_up,
-  skim_trial, summary, title, turn_to,
+  Silence, choose, draw, entries, first_hint, goals, map_first_snow, notices, run_trial, set_up,
+  skim_trial, start_yard_over, summary, title, turn_to,
 }
 import ./sound/speaker { Speaker }
 
@@ -162,7 +162,7 @@ test "the message about a link stays until a move is made, or another yard opens
     :arrow => draw(tab, "CA")
     :check => tab.click("Check my map")
     :hint => _ = first_hint(tab)
-    :fresh_start => for label in ["Yards", "Start First Snow over", "Erase"] { tab.click(label) }
+    :fresh_start => start_yard_over(tab, "First Snow")
     :round_trip => for yard in ["Two Sleds", "First Snow"] { choose(tab, yard) }
   }
 
@@ -176,8 +176,7 @@ test "starting over asks first" {
   choose(tab, "Start First Snow over")
   tab.click("Cancel")
   expect tab.count(css(".arrow")) == 4
-  choose(tab, "Start First Snow over")
-  tab.click("Erase")
+  start_yard_over(tab, "First Snow")
   expect tab.count(css(".arrow")) == 0 and entries(tab).is_empty()
   expect tab.count(css(".earned")) == 0
 }
@@ -206,7 +205,7 @@ test "work that was saved in a wild yard by an earlier release is still there" {
   tab.store(:local, "casebooks", saved)
   tab.visit("/")
   expect title(tab) == "Wild Yard 7"
-  expect tab.texts(css(".scoreboard li")) == [
+  expect goals(tab) == [
     "Draw the true map (done)",
     "Map it with no wrong guess or hint (missed)",
     "Raise the yard with 3 starters",

@@ -1,5 +1,5 @@
-// Holds the hints against a slow model, which is written from the ticket's words. It uses no clues:
-// it learns what an ear would do by putting it in the yard and running the chorus.
+// Holds the hints against a slow model, which is written from the rules for hints in README.md. It
+// uses no clues: it learns what an ear would do by putting it in the yard and running the chorus.
 import ./casebook { Casebook }
 import ./chorus
 import ./ear { Dog, Ear, all_but, all_dogs }

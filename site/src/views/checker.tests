@@ -1,15 +1,12 @@
 import test_tabs { BrowserTab, css, open_tab, wait }
 import ../huskies { initial }
 import ../playing {
-  Silence, commentary, draw, entries, run_trial, set_up, skim_trial, summary, turn_to,
+  Silence, commentary, draw, entries, goals, map_first_snow, run_trial, set_up, skim_trial, summary,
+  turn_to, verdict_of,
 }
 import ../sound/speaker { Speaker }
 
 with test_tabs, Speaker = Silence {}
-
-fn verdict_of(tab: BrowserTab) -> Text { tab.texts(css(".checker p")).join("") }
-
-fn goals(tab: BrowserTab) -> List<Text> { tab.texts(css(".scoreboard li")) }
 
 test "an unfinished map is sent back for free" {
   tab = open_tab("/")
@@ -53,8 +50,7 @@ test "a wrong guess costs a star, and plays a trial that shows why" {
 
 test "a true map is locked, and points to the target" {
   tab = open_tab("/")
-  draw(tab, "CA AB DC CD")
-  tab.click("Check my map")
+  map_first_snow(tab)
   expect verdict_of(tab) == "Your map is true! Now use it to raise the whole yard with 1 starter."
   expect goals(tab)[1] == "Map it with no wrong guess or hint (done)"
     and tab.is_disabled("Denali listens to Cinder")
@@ -81,8 +77,7 @@ test "a forecast comes from the player's map, and not from the real yard" {
 
 test "the notebook doesn't say that the target is met until the chorus has played" {
   tab = open_tab("/")
-  draw(tab, "CA AB DC CD")
-  tab.click("Check my map")
+  map_first_snow(tab)
   set_up(tab, "..S.")
   tab.click("Sound the siren")
   expect verdict_of(tab) == "Your map is true! Now use it to raise the whole yard with 1 starter."

@@ -1,15 +1,13 @@
 import test_tabs { BrowserTab, css, open_blank_tab, open_tab, wait }
 import ../playing {
-  Silence, commentary, draw, entries, first_hint, hint_count, hint_shown, next_hint, run_trial,
-  set_up, skim_trial, summary, turn_to,
+  Silence, check_map, commentary, draw, entries, first_hint, goals, hint_count, hint_shown,
+  next_hint, run_trial, set_up, skim_trial, start_yard_over, summary, turn_to, verdict_of,
 }
 import ../sound/speaker { Speaker }
 
 with test_tabs, Speaker = Silence {}
 
 const second_star = "Map it with no wrong guess or hint"
-
-fn goals(tab: BrowserTab) -> List<Text> { tab.texts(css(".scoreboard li")) }
 
 fn sound_and_listen(tab: BrowserTab) {
   tab.click("Sound the siren")
@@ -28,7 +26,7 @@ test "the first hint asks, and the same advice is counted once" {
   wait(5s)
   expect commentary(tab) == "Siren for Biscuit." and entries(tab).is_empty()
   expect goals(tab)[1] == "{second_star} (missed)" and hint_count(tab) == "1 hint"
-  expect tab.texts(css(".checker p")) == ["Check when you're ready."]
+  expect verdict_of(tab) == "Check when you're ready."
   expect next_hint(tab) == question
   tab.reload()
   expect next_hint(tab) == question and hint_count(tab) == "1 hint"
@@ -99,20 +97,14 @@ test "a hint lets every dog out, and starting over resets the count" {
   expect next_hint(tab) == "Will Juno join on beat 1? Explanations: 372 yes, 465 no."
   expect commentary(tab) == "Siren for Aspen, Biscuit, Cinder and Denali."
   expect hint_count(tab) == "2 hints"
-  for label in ["Yards", "Start The Long Night over", "Erase"] { tab.click(label) }
+  start_yard_over(tab, "The Long Night")
   expect hint_count(tab) == "" and hint_shown(tab) == "" and goals(tab)[1] == second_star
   expect first_hint(tab).starts_with("Will Aspen") and hint_count(tab) == "1 hint"
 }
 
 test "hints on a confirmed map build on the setup, and cost no star" {
   tab = open_tab("/?yard=the_gossip")
-  draw(tab, "GA AB GB BC GC AD ED FD DE FE BF DF EF EG FG")
-  for (dog, count) in [("Biscuit", 2), ("Denali", 3), ("Echo", 2), ("Fjord", 3), ("Ginger", 2)] {
-    turn_to(tab, dog)
-    tab.click("{dog} needs {count}")
-  }
-
-  tab.click("Check my map")
+  check_map(tab, "1G 2AG 1BG 3AEF 2DF 3BDE 2EF")
   expect next_hint(tab) == "Start Denali." and commentary(tab).starts_with("Siren for Denali. Your")
   expect next_hint(tab) == "Start Fjord."
   expect commentary(tab) == "Siren for Denali and Fjord. Your map expects 7 to howl."

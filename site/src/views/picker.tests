@@ -1,5 +1,5 @@
 import test_tabs { BrowserTab, css, open_blank_tab, open_tab, wait }
-import ../playing { Silence, draw, entries, first_hint, hint_count, set_up, skim_trial }
+import ../playing { Silence, draw, entries, first_hint, hint_count, set_up, skim_trial, star_count }
 import ../sound/speaker { Speaker }
 
 with test_tabs, Speaker = Silence {}
@@ -26,7 +26,7 @@ test "work that was saved before there were hints has none, and keeps its stars"
   tab = open_blank_tab()
   tab.store(:local, "casebooks", saved_before_hints)
   tab.visit("/?yard=first_snow")
-  expect tab.count(css(".scoreboard .earned")) == 3 and hint_count(tab) == ""
+  expect star_count(tab) == 3 and hint_count(tab) == ""
   tab.click("Yards")
   expect score_lines(tab, "Wild Yard 5") == ["8 dogs"] and stars(tab, "Wild Yard 5") == 0
   tab.click("Wild Yard 5")
