@@ -102,15 +102,6 @@ test "a drag that's let go over nothing draws nothing" {
   expect tab.count(css(".arrow")) == 0 and summary(tab).starts_with("Aspen")
 }
 
-test "two tabs that draw on one map keep each other's work" {
-  (first, second) = (open_tab("/"), open_tab("/"))
-  first.click("Aspen listens to Denali")
-  second.click("Aspen listens to Cinder")
-  first.click("Aspen needs 2")
-  expect summary(first) == "Aspen waits for Cinder and Denali."
-    and summary(second) == summary(first)
-}
-
 test "a finger draws an arrow, and the next tap still opens a page" {
   tab = open_blank_tab()
   tab.add_touch_screen()

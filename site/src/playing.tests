@@ -100,6 +100,15 @@ pub fn choose(tab: BrowserTab, label: Str) {
   tab.click(label)
 }
 
+fn card(yard: Str) -> Text { `.stop[aria-label="` + yard + `"]` }
+
+// The lines under a yard's title, in the list of yards.
+pub fn listed_score(tab: BrowserTab, yard: Str) -> List<Text> {
+  tab.texts(css(card(yard) + " .score"))
+}
+
+pub fn listed_stars(tab: BrowserTab, yard: Str) -> Int { tab.count(css(card(yard) + " .earned")) }
+
 // Starts the open yard over, which has this title, and says yes.
 pub fn start_yard_over(tab: BrowserTab, yard: Str) {
   choose(tab, "Start {yard} over")

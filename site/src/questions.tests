@@ -1,13 +1,25 @@
 import test_tabs { BrowserTab, css, open_blank_tab, open_tab, wait }
 import ./playing {
-  Silence, choose, entries, hint_count, map_first_snow, set_up, skim_trial, solve_it_takes_two,
-  star_count, title,
+  Silence, choose, entries, hint_count, map_first_snow, run_trial, set_up, skim_trial,
+  solve_it_takes_two, star_count, start_yard_over, title,
 }
 import ./sound/speaker { Speaker }
 
 with test_tabs, Speaker = Silence {}
 
 fn is_asking(tab: BrowserTab) -> Bool { tab.count(css("dialog.confirm")) > 0 }
+
+test "starting over asks first" {
+  tab = open_tab("/")
+  run_trial(tab, "S...")
+  map_first_snow(tab)
+  choose(tab, "Start First Snow over")
+  tab.click("Cancel")
+  expect tab.count(css(".arrow")) == 4
+  start_yard_over(tab, "First Snow")
+  expect tab.count(css(".arrow")) == 0 and entries(tab).is_empty()
+  expect tab.count(css(".earned")) == 0
+}
 
 // First Snow is solved while "Start over?" is open, and It Takes Two has three stars to lose.
 fn win_while_asked() -> BrowserTab {

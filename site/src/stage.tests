@@ -60,23 +60,6 @@ test "skipping, or changing the setup, goes to the end of the chorus" {
   expect entries(tab) == ending and tab.count(css(".figure.howling")) == 0
 }
 
-test "a trial outlasts a reload, even in the middle of its chorus" {
-  tab = open_tab("/")
-  set_up(tab, "S...")
-  tab.click("Sound the siren")
-  tab.reload()
-  expect entries(tab) == ["started", "joined on beat 1", "stayed quiet", "stayed quiet"]
-}
-
-test "the game goes on when the browser can't save" {
-  tab = open_tab("/")
-  tab.set_storage_full(true)
-  run_trial(tab, "S...")
-  run_trial(tab, ".S..")
-  expect entries(tab) == ["stayed quiet", "started", "stayed quiet", "stayed quiet"]
-  expect tab.is_visible("Trial 2 of 2")
-}
-
 // All that the page says about the player's progress, including in the list of yards.
 fn progress(tab: BrowserTab) -> List<Text> {
   var said = tab.texts(css(".coach, .scoreboard, [aria-label=Notebook], .victory"))

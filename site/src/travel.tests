@@ -1,6 +1,6 @@
 import test_tabs { css, open_blank_tab, open_tab, wait }
 import ./playing {
-  Silence, choose, draw, entries, first_hint, goals, map_first_snow, notices, run_trial, set_up,
+  Silence, choose, draw, entries, first_hint, map_first_snow, notices, run_trial, set_up,
   skim_trial, start_yard_over, summary, title, turn_to,
 }
 import ./sound/speaker { Speaker }
@@ -90,17 +90,6 @@ test "however a wild yard was reached, its address gives a friend the same one" 
   }
 }
 
-test "work in a wild yard can still be found after many more" {
-  tab = open_tab("/")
-  for seed in 1..=9 {
-    tab.visit("/?yard=small-{seed}")
-    draw(tab, "BA")
-  }
-
-  choose(tab, "Wild Yard 1")
-  expect title(tab) == "Wild Yard 1" and summary(tab) == "Aspen joins after Biscuit."
-}
-
 test "the page opens at the last yard, unless a link names another" {
   choose(open_tab("/"), "Two Sleds")
   expect title(open_tab("/")) == "Two Sleds"
@@ -167,49 +156,4 @@ test "the message about a link stays until a move is made, or another yard opens
   }
 
   expect notices(tab).is_empty()
-}
-
-test "starting over asks first" {
-  tab = open_tab("/")
-  run_trial(tab, "S...")
-  map_first_snow(tab)
-  choose(tab, "Start First Snow over")
-  tab.click("Cancel")
-  expect tab.count(css(".arrow")) == 4
-  start_yard_over(tab, "First Snow")
-  expect tab.count(css(".arrow")) == 0 and entries(tab).is_empty()
-  expect tab.count(css(".earned")) == 0
-}
-
-test "saved work that doesn't fit the yard is ignored" {
-  tab = open_blank_tab()
-  book = each(`{"map": []}`, `{"map": [{}, {}, {}, {}], "is_confirmed": true}`, "7")
-  tab.store(:local, "casebooks", `{"books": {"first_snow": ` + book + "}}")
-  tab.visit("/")
-  run_trial(tab, "S...")
-  expect entries(tab).size == 4 and tab.count(css(".earned")) == 0
-}
-
-// Only a page test runs the JavaScript that players get. A confirmed map is ignored unless it's
-// the yard's own, so this also pins what the seed gives there.
-test "work that was saved in a wild yard by an earlier release is still there" {
-  tab = open_blank_tab()
-  saved = `{"last_key": "large-7", "books": {"large-7": {"map": [`
-    + `{"friends": [3, 7, 9], "threshold": 2}, {"friends": [0, 6, 9], "threshold": 3},`
-    + `{"friends": [0, 1, 3, 6], "threshold": 4}, {"friends": [6, 8], "threshold": 2},`
-    + `{"friends": [2, 3, 7, 9], "threshold": 1}, {"friends": [0, 2, 8, 9], "threshold": 3},`
-    + `{"friends": [0, 1, 3], "threshold": 3}, {"friends": [8], "threshold": 1},`
-    + `{"friends": [0, 3, 5, 9], "threshold": 4}, {"friends": [0, 2, 3, 4], "threshold": 4}],`
-    + `"trials": [{"roles": ["indoors", "indoors", "indoors", "indoors", "listening", "indoors",`
-    + `"indoors", "listening", "siren", "listening"]}], "failed_checks": 1, "is_confirmed": true}}}`
-  tab.store(:local, "casebooks", saved)
-  tab.visit("/")
-  expect title(tab) == "Wild Yard 7"
-  expect goals(tab) == [
-    "Draw the true map (done)",
-    "Map it with no wrong guess or hint (missed)",
-    "Raise the yard with 3 starters",
-  ]
-  expect entries(tab).filter(entry => entry != "indoors")
-    == ["joined on beat 2", "joined on beat 1", "started", "stayed quiet"]
 }

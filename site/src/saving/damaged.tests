@@ -1,8 +1,10 @@
+// Saved work that can't be read, or doesn't fit its yard.
 import test_tabs { BrowserTab, css, open_blank_tab, open_tab }
-import ./playing {
-  Silence, choose, notices, skim_trial, solve_it_takes_two, star_count, title, trials,
+import ../playing {
+  Silence, choose, entries, notices, run_trial, skim_trial, solve_it_takes_two, star_count, title,
+  trials,
 }
-import ./sound/speaker { Speaker }
+import ../sound/speaker { Speaker }
 
 with test_tabs, Speaker = Silence {}
 
@@ -125,4 +127,13 @@ test "a damaged wild yard is still listed, and says so in its own name" {
   expect trials(tab) == "A" and tab.count(css(".warnings > *")) == 0
   choose(tab, "Wild Yard 7")
   expect notices(tab) == ["Your saved work for Wild Yard 7 couldn't be read."]
+}
+
+test "saved work that doesn't fit the yard is ignored" {
+  tab = open_blank_tab()
+  book = each(`{"map": []}`, `{"map": [{}, {}, {}, {}], "is_confirmed": true}`, "7")
+  tab.store(:local, "casebooks", `{"books": {"first_snow": ` + book + "}}")
+  tab.visit("/")
+  run_trial(tab, "S...")
+  expect entries(tab).size == 4 and tab.count(css(".earned")) == 0
 }

@@ -1,7 +1,10 @@
+// Moves that can't be saved, because the storage is full or blocked.
 import random
 import test_tabs { BrowserTab, css, open_tab }
-import ./playing { Silence, choose, draw, notices, skim_trial, start_yard_over, title, trials }
-import ./sound/speaker { Speaker }
+import ../playing {
+  Silence, choose, draw, entries, notices, run_trial, skim_trial, start_yard_over, title, trials,
+}
+import ../sound/speaker { Speaker }
 
 with test_tabs, Speaker = Silence {}
 
@@ -18,6 +21,15 @@ fn with_unsaved_trial() -> BrowserTab {
   skim_trial(tab, ".S..")
   tab.set_storage_full(false)
   tab
+}
+
+test "the game goes on when the browser can't save" {
+  tab = open_tab("/")
+  tab.set_storage_full(true)
+  run_trial(tab, "S...")
+  run_trial(tab, ".S..")
+  expect entries(tab) == ["stayed quiet", "started", "stayed quiet", "stayed quiet"]
+  expect tab.is_visible("Trial 2 of 2")
 }
 
 test "once there's room, the next move saves all that's shown, and keeps another tab's work" {
