@@ -1,5 +1,7 @@
 import test_tabs { css, open_tab }
-import ./playing { Silence, commentary, draw, entries, map_it_takes_two, run_trial, skim_trial }
+import ./playing {
+  Silence, choose, commentary, draw, entries, map_it_takes_two, run_trial, skim_trial,
+}
 
 with test_tabs, Speaker = Silence {}
 
@@ -47,6 +49,24 @@ test "the coach keeps step with a new player" {
   expect tab.has_text(css(".coach"), "Which one dog")
   run_trial(tab, "..S.")
   expect tab.count(css(".coach")) == 0
+}
+
+test "on arriving, a player is told the most friends that a dog has" {
+  (yard, range) = each(
+    ("first_snow", "1 friend"),
+    ("the_gossip", "1 to 3 friends"),
+    ("long_night", "1 to 4 friends"),
+  )
+  expect open_tab("/?yard={yard}").texts(css(".panel-head p")) == ["Each dog has {range}"]
+}
+
+test "the coach brings in thresholds, and has nothing to say in later yards" {
+  tab = open_tab("/?yard=it_takes_two")
+  expect tab.texts(css(".coach"))[0].starts_with("A dog may now need two friends howling at once.")
+  for yard in ["The Gossip", "The Long Night"] {
+    choose(tab, yard)
+    expect tab.count(css(".coach")) == 0
+  }
 }
 
 test "a yard with thresholds is played from start to finish" {

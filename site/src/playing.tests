@@ -100,6 +100,9 @@ pub fn choose(tab: BrowserTab, label: Str) {
   tab.click(label)
 }
 
+// The titles in the list of yards, which has to be open.
+pub fn listed_yards(tab: BrowserTab) -> List<Text> { tab.texts(css(".stop > b")) }
+
 fn card(yard: Str) -> Text { `.stop[aria-label="` + yard + `"]` }
 
 // The lines under a yard's title, in the list of yards.
@@ -146,3 +149,5 @@ pub fn trials(tab: BrowserTab) -> Text {
 
 // What the page has to say about saved work and links.
 pub fn notices(tab: BrowserTab) -> List<Text> { tab.texts(css(".warnings p")) }
+
+pub fn saved_text(tab: BrowserTab) -> Text { tab.stored(:local, "casebooks") else "" }

@@ -1,6 +1,6 @@
-import test_tabs { css, open_blank_tab, open_tab, wait }
+import test_tabs { BrowserTab, css, open_blank_tab, open_tab, wait }
 import ./playing {
-  Silence, choose, draw, entries, first_hint, map_first_snow, notices, run_trial, set_up,
+  Silence, check_map, choose, draw, entries, first_hint, map_first_snow, notices, run_trial, set_up,
   skim_trial, start_yard_over, summary, title, turn_to,
 }
 import ./sound/speaker { Speaker }
@@ -32,6 +32,30 @@ test "the map can come last" {
   tab.click("Stay a while")
   run_trial(tab, "...S")
   expect tab.count(css(".victory")) == 0
+}
+
+// Presses "Find a wild yard" on solving, and expects a yard of this pack and size.
+fn expect_wild_yard_next(tab: BrowserTab, pack: Str, size: Int) {
+  solved = title(tab)
+  expect tab.texts(css(".victory button")) == ["Stay a while", "Find a wild yard"]
+  tab.click("Find a wild yard")
+  seed = title(tab).strip_prefix("Wild Yard ") else panic("{title(tab)} isn't wild")
+  expect title(tab) != solved and tab.count(css(".stand")) == size
+  expect tab.address().ends_with("?yard={pack}-{seed}")
+}
+
+test "the end of the trail leads on to a wild yard of ten" {
+  tab = open_tab("/?yard=long_night")
+  check_map(tab, "3DGH 2CFG 2ABD 4EHIJ 1B 2HI 4AEHI 1B 3BCDG 4CDEF")
+  run_trial(tab, "S..S..S...")
+  expect_wild_yard_next(tab, "large", 10)
+}
+
+test "a wild yard leads on to another of its size" {
+  tab = open_tab("/?yard=small-7")
+  check_map(tab, "2BE 2AF 1E 1BC 1F 2DE")
+  run_trial(tab, "S....S")
+  expect_wild_yard_next(tab, "small", 6)
 }
 
 test "leaving a big yard in the middle of a chorus brings nothing along" {

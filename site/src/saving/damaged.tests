@@ -1,8 +1,8 @@
 // Saved work that can't be read, or doesn't fit its yard.
 import test_tabs { BrowserTab, css, open_blank_tab, open_tab }
 import ../playing {
-  Silence, choose, entries, notices, run_trial, skim_trial, solve_it_takes_two, star_count, title,
-  trials,
+  Silence, choose, entries, notices, run_trial, saved_text, skim_trial, solve_it_takes_two,
+  star_count, title, trials,
 }
 import ../sound/speaker { Speaker }
 
@@ -19,8 +19,6 @@ const sound_book = `{"map":[`
   + `],`
   + `"trials":[{"roles":["siren","listening","listening","listening"]}],`
   + `"failed_checks":0,"is_confirmed":false,"hints":[]}`
-
-fn saved_text(tab: BrowserTab) -> Text { tab.stored(:local, "casebooks") else "" }
 
 fn is_in_storage(tab: BrowserTab, text: Str) -> Bool {
   tab.stored_keys(:local).any(key => (tab.stored(:local, key) else "").contains(text))

@@ -1,8 +1,8 @@
 // Work that's been saved is there again: after a reload, in another tab, and in a later release.
 import test_tabs { css, open_blank_tab, open_tab }
 import ../playing {
-  Silence, choose, draw, entries, first_hint, goals, hint_count, listed_score, listed_stars, set_up,
-  star_count, summary, title,
+  Silence, choose, draw, entries, first_hint, goals, hint_count, listed_score, listed_stars,
+  listed_yards, notices, saved_text, set_up, skim_trial, star_count, summary, title, trials,
 }
 import ../sound/speaker { Speaker }
 
@@ -84,4 +84,21 @@ test "work that was saved in a wild yard by an earlier release is still there" {
   ]
   expect entries(tab).filter(entry => entry != "indoors")
     == ["joined on beat 2", "joined on beat 1", "started", "stayed quiet"]
+}
+
+test "work for a yard that this release doesn't know is kept, and isn't shown" {
+  tab = open_tab("/")
+  skim_trial(tab, "S...")
+  unknown = `"huge-1":{"sled":5}`
+  text = saved_text(tab).replace(`"books":{`, `"books":{` + unknown + ",")
+  tab.store(:local, "casebooks", text, is_heard: false)
+  tab.reload()
+  expect trials(tab) == "A" and notices(tab).is_empty()
+  tab.click("Yards")
+  expect listed_yards(tab)
+    == ["First Snow", "It Takes Two", "Two Sleds", "The Gossip", "Old Hands", "The Long Night"]
+  tab.click("Close")
+  skim_trial(tab, ".S..")
+  tab.reload()
+  expect trials(tab) == "A B" and saved_text(tab).starts_with(`{"books":{` + unknown + ",")
 }

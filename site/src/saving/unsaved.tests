@@ -56,6 +56,48 @@ test "if another tab has saved in the same yard, its work wins, and saving goes 
   expect trials(tab) == "A AB AC"
 }
 
+test "opening a yard saves what couldn't be saved before" {
+  tab = open_tab("/")
+  tab.set_storage_full(true)
+  skim_trial(tab, "S...")
+  tab.set_storage_full(false)
+  expect tab.is_visible("Not saved")
+  choose(tab, "Two Sleds")
+  expect not tab.is_visible("Not saved")
+  tab.visit("/")
+  expect title(tab) == "Two Sleds"
+  choose(tab, "First Snow")
+  expect trials(tab) == "A"
+}
+
+test "each yard that loses moves has its own message, and one that's spared keeps them" {
+  tab = open_tab("/")
+  tab.set_storage_full(true)
+  for yard in ["First Snow", "Two Sleds", "The Gossip"] {
+    choose(tab, yard)
+    skim_trial(tab, "S")
+  }
+
+  tab.set_storage_full(false)
+  other = open_tab("/")
+  for yard in ["First Snow", "Two Sleds"] {
+    choose(other, yard)
+    skim_trial(other, ".S")
+  }
+
+  expect notices(tab) == [moves_lost("First Snow"), moves_lost("Two Sleds")]
+  expect tab.is_visible("Not saved")
+  tab.click(css(".warnings > div:first-child button"))
+  expect notices(tab) == [moves_lost("Two Sleds")]
+  skim_trial(tab, ".S")
+  expect not tab.is_visible("Not saved")
+  tab.reload()
+  for (yard, starters) in [("First Snow", "B"), ("Two Sleds", "B"), ("The Gossip", "A B")] {
+    choose(tab, yard)
+    expect trials(tab) == starters
+  }
+}
+
 test "there's no dismissing that a move isn't saved" {
   tab = with_unsaved_trial()
   tab.press("escape")

@@ -1,5 +1,5 @@
 import test_tabs { open_tab, wait }
-import ../playing { Silence, first_hint, run_trial, set_up }
+import ../playing { Silence, first_hint, map_first_snow, run_trial, set_up, star_count, trials }
 
 with test_tabs, Speaker = Silence {}
 
@@ -42,4 +42,14 @@ test "a hint gives a dog the siren without a sound" {
   _ = first_hint(tab)
   wait(5s)
   expect tab.attribute("Siren for Biscuit", "aria-pressed") == "true" and noises().is_empty()
+}
+
+test "a true map gets a yip from each dog in turn, unless the sound is off" {
+  tab = open_tab("/")
+  mutes = each(false, true)
+  if mutes { tab.click("Mute") }
+  map_first_snow(tab)
+  wait(5s)
+  cheer: List<Sound> = if mutes { [] } else { [:yip(0), :yip(1), :yip(2), :yip(3)] }
+  expect noises() == cheer and star_count(tab) == 2 and trials(tab) == ""
 }

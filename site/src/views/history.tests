@@ -39,6 +39,18 @@ test "an old trial can be brought back, to hear again or to vary" {
   expect tab.is_visible("Trial 2 of 2") and tab.is_disabled("Later trial")
 }
 
+test "in a sorted logbook, a row still brings back its own trial" {
+  tab = open_tab("/")
+  for letters in ["..S.", ".S..", "S..."] { skim_trial(tab, letters) }
+  tab.click("Logbook")
+  tab.click("Howled")
+  expect column(tab, 1) == ["Trial 2", "Trial 3", "Trial 1"]
+  expect column(tab, 4) == ["1 of 4", "2 of 4", "4 of 4"]
+  tab.click("Trial 2")
+  expect tab.is_visible("Trial 2 of 3")
+  expect entries(tab) == ["stayed quiet", "started", "stayed quiet", "stayed quiet"]
+}
+
 test "the logbook doesn't give away a chorus that's still playing" {
   tab = open_tab("/")
   set_up(tab, "..S.")

@@ -1,5 +1,7 @@
-import test_tabs { open_tab, wait }
-import ../playing { Silence, draw, first_hint, listed_score, listed_stars, set_up, skim_trial }
+import test_tabs { open_blank_tab, open_tab, wait }
+import ../playing {
+  Silence, draw, first_hint, listed_score, listed_stars, listed_yards, set_up, skim_trial,
+}
 import ../sound/speaker { Speaker }
 
 with test_tabs, Speaker = Silence {}
@@ -40,4 +42,19 @@ test "in a long list, every wild yard is there at once, and soon has its stars" 
   wait(1s)
   expect tab.attribute("Wild Yard 0", "aria-description") == "6 dogs, 1 of 3 stars"
   expect listed_stars(tab, "Wild Yard 0") == 1 and listed_stars(tab, "Wild Yard 1") == 0
+}
+
+test "wild yards are listed with the one that was begun last first, and only once begun" {
+  tab = open_blank_tab()
+  for (seed, letters) in [(3, "S"), (1, "S"), (9, ""), (2, "S"), (3, ".S")] {
+    tab.visit("/?yard=small-{seed}")
+    if letters != "" { skim_trial(tab, letters) }
+  }
+
+  for is_reloaded in [false, true] {
+    if is_reloaded { tab.reload() }
+    tab.click("Yards")
+    expect tab.is_visible("Go back to")
+    expect listed_yards(tab)[Stop.all.size..] == ["Wild Yard 2", "Wild Yard 1", "Wild Yard 3"]
+  }
 }
