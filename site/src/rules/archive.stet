@@ -17,6 +17,19 @@ pub data Archive {
 
 pub Archive is Json { omits_defaults = true }
 
+// One yard's saved text, and the book that's in it, if that can be read. The text is what's written
+// back, so damage is kept, and a save only has to encode the books that have changed. Each is made
+// from the other, by one of the two functions below, and neither can then be changed.
+pub type Entry { pub readonly text: RawJson, pub readonly book: Casebook? }
+
+pub fn Entry.read(text: RawJson) -> Entry { Entry { text, book: decode<Casebook>(text.text()) } }
+
+pub fn Entry.holding(book: Casebook) -> Entry {
+  claim result.book == book and json.spells(result.text.text(), book)
+
+  Entry { text: json.encode_raw(book), book }
+}
+
 // This refuses a field that it doesn't know, which would otherwise be dropped without a word.
 pub fn decode<T: Json + Owned>(text: Str) -> T? {
   json.decode_saved<T>(text) catch _ { return none }
