@@ -190,8 +190,8 @@ It's all in site/src, apart from the scripts for the sound, the grid lines and l
 
 | Where | What |
 |-|-|
-| rules/ | The game, with no vars or views. Begin with chorus.stet. filing.stet and archive.stet are about saved work, laws.stet and telling.stet are only proofs, and yards.stet has spoilers |
-| game, stage, notes, hints, questions, travel, shelf, keys | The open yard, the trial that's playing, the map, asking for a hint, asking for a yes, moving between yards, saving and shortcuts |
+| rules/ | The game, with no vars or views. Begin with chorus.stet. desk.stet, shelf.stet and archive.stet are about saved work, laws.stet and telling.stet are only proofs, and yards.stet has spoilers |
+| game, stage, notes, hints, questions, travel, saving, keys | The open yard, the trial that's playing, the map, asking for a hint, asking for a yes, moving between yards, saving and shortcuts |
 | sound/ | The voices, and the Web Audio synthesizer, behind a port that tests can listen to |
 | views/ | What's drawn, with a style sheet beside each file that needs one |
 

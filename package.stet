@@ -4,12 +4,16 @@ stet 56 sha384:658c0ceddce032c2ec93ad0d6c2df790ca35b82e3f3ce2910de0543e517042ed5
 limits site
   may connect to self
 
-  // A new casebook could replace one whose map is locked. The shelf makes them all.
-  only site/src/rules/filing may use site/src/rules/casebook.Casebook.new
-  only site/src/shelf may use site/src/rules/filing.Desk.new
+  // A blank casebook could replace one whose map is locked. So there's only one for a yard that has
+  // no work on the shelf, and one for starting over at the desk.
+  only site/src/rules/shelf, site/src/rules/desk may use site/src/rules/casebook.Casebook.new
+
+  // A book only reaches the shelf by way of the tab's one desk, which checks every move.
+  only site/src/rules/desk may use site/src/rules/shelf.Shelf.put
+  only site/src/saving may use site/src/rules/desk.Desk.new
 
   // A saved book has the trial that's still playing. The rest of the page reads stage's books.
-  only site/src/stage may use site/src/shelf.book
+  only site/src/stage may use site/src/saving.book
 
   // A hint can cost a star, and app.stet claims that this file asks first.
   only site/src/hints may use site/src/rules/casebook.Casebook.take_hint

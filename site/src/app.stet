@@ -5,7 +5,7 @@ import ./game
 import ./hints
 import ./keys
 import ./questions
-import ./shelf
+import ./saving
 import ./sound/speaker { Speaker, WebSpeaker }
 import ./views/coach { Coach }
 import ./views/controls { Controls }
@@ -20,7 +20,7 @@ with Speaker = WebSpeaker {}
 
 // Starting over erases a casebook, even one whose map is confirmed, so the player is always asked
 // about that very yard.
-claim before shelf.erase(yard, _) { questions.ask(yard, _, _, _) returned true }
+claim before saving.erase(yard, _) { questions.ask(yard, _, _, _) returned true }
 
 // A hint may only cost a yard's star once the player has agreed to that, for that yard.
 claim before hints.give(yard, may_cost_star) {

@@ -3,7 +3,7 @@ import router
 import ./rules/casebook { Casebook }
 import ./rules/ear { all_dogs }
 import ./rules/yards { Yard }
-import ./shelf
+import ./saving
 
 pub var yard = first_yard()
 pub live puzzle = @yard.puzzle()
@@ -17,15 +17,15 @@ fn link() -> Text { router.query("yard") else "" }
 // A link decides where the page opens, and otherwise the player carries on where they were.
 fn first_yard() -> Yard {
   if yards.from_key(link()) is some(linked) { return linked }
-  shelf.last_yard else :trail(:first_snow)
+  saving.last_yard else :trail(:first_snow)
 }
 
 pub fn open(next: Yard) {
   if next != @yard { @is_stand_in = false }
   @yard = next
-  shelf.bookmark(next)
+  saving.bookmark(next)
 }
 
 pub fn write<R: Owned>(make_change: pure fn(edit Casebook) -> R) -> R {
-  shelf.change(@yard, @puzzle, make_change)
+  saving.change(@yard, @puzzle, make_change)
 }

@@ -6,7 +6,7 @@ import ./rules/ear { Dog }
 import ./rules/puzzle { Puzzle }
 import ./rules/trial { Role, Trial }
 import ./rules/yards { Yard }
-import ./shelf
+import ./saving
 import ./sound/volume
 
 pub const beat_length = 900ms
@@ -16,7 +16,7 @@ const wind_up = -1
 
 pub var setup = Trial.quiet(game.puzzle.size())
 
-live saved_book = shelf.book(game.yard, game.puzzle)
+live saved_book = saving.book(game.yard, game.puzzle)
 
 // The trials that the timeline can show, including one that's still playing.
 pub live trials = @saved_book.trials
@@ -52,7 +52,7 @@ pub live book = if @unheard is some(trial) { @saved_book.without(trial) } else {
 
 // The same, for a yard that may not be the open one.
 pub fn book_for(yard: Yard, puzzle: Puzzle) -> Casebook {
-  if yard == game.yard { @book } else { shelf.book(yard, puzzle) }
+  if yard == game.yard { @book } else { saving.book(yard, puzzle) }
 }
 
 pub fn is_howling(dog: Dog) -> Bool {

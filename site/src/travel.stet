@@ -4,7 +4,7 @@ import ./game
 import ./notes
 import ./rules/wild { Pack }
 import ./rules/yards { Yard }
-import ./shelf
+import ./saving
 import ./stage
 
 pub fn go_to(yard: Yard) {
@@ -27,6 +27,6 @@ task name_first_yard {
 pub fn go_wild(pack: Pack) { go_to(:wild(pack, Random.below(yards.seed_count))) }
 
 pub fn start_over(yard: Yard) {
-  shelf.erase(yard, yard.puzzle())
+  saving.erase(yard, yard.puzzle())
   go_to(yard)
 }

@@ -52,7 +52,7 @@ pub type Casebook {
       and every at in old @trials.size..@trials.size { not @trials[..at].has(@trials[at]) }
   }
 
-  // So the shelf never refuses a book that a method has changed.
+  // So Desk.file never refuses a book that a method has changed.
   claim every method { @follows(old self) }
 
 pub Casebook is Json

@@ -1,32 +1,32 @@
 // What the page has to say about the player's saved work, and the link that they came by.
 import ../game
-import ../shelf
+import ../saving
 
 pub view Notices() {
   // The player may be far down the page, and a loss mustn't go unseen.
   task show_loss {
-    restart on shelf.lost_in
+    restart on saving.lost_in
 
-    if not shelf.lost_in.is_empty() { Window.scroll_into_view("warnings") }
+    if not saving.lost_in.is_empty() { Window.scroll_into_view("warnings") }
   }
 
   <div id="warnings" class="warnings" role="status">
-    if game.is_stand_in and not shelf.has_moved { <p>"That link names no yard."</p> }
-    if shelf.is_all_damaged(game.yard, game.puzzle) { <p>"Your saved work couldn't be read."</p> }
-    if shelf.is_damaged(game.yard, game.puzzle) {
+    if game.is_stand_in and not saving.has_moved { <p>"That link names no yard."</p> }
+    if saving.is_all_damaged(game.yard, game.puzzle) { <p>"Your saved work couldn't be read."</p> }
+    if saving.is_damaged(game.yard, game.puzzle) {
       <p>"Your saved work for {game.yard.title()} couldn't be read."</p>
     }
 
-    for yard in shelf.lost_in key yard.key() {
+    for yard in saving.lost_in key yard.key() {
       <div>
         <p>
           "Some moves were lost in {yard.title()}, because another tab saved its work there first."
         </p>
-        <button class="small" on.click={shelf.dismiss_loss(yard)}>"Dismiss"</button>
+        <button class="small" on.click={saving.dismiss_loss(yard)}>"Dismiss"</button>
       </div>
     }
   </div>
-  if not shelf.is_saved {
+  if not saving.is_saved {
     <p class="unsaved" role="alert"><b>"Not saved"</b><span>"Storage is full or blocked"</span></p>
   }
 }

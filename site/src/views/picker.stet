@@ -7,7 +7,7 @@ import ../rules/casebook { Star }
 import ../rules/puzzle { Puzzle }
 import ../rules/wild { Pack }
 import ../rules/yards { Stop, Yard }
-import ../shelf
+import ../saving
 import ../stage
 import ../travel
 import ./goals { StarMark }
@@ -48,7 +48,7 @@ pub view Picker(on.close) {
         </button>
       }
     </div>
-    if not shelf.wild_yards.is_empty() {
+    if not saving.wild_yards.is_empty() {
       <WildYards
         on.choose={
           travel.go_to(value)
@@ -94,7 +94,7 @@ view WildYards(on.choose: Yard) {
   var scored = scored_at_once
 
   task score_the_rest {
-    run while @scored < shelf.wild_yards.size
+    run while @scored < saving.wild_yards.size
 
     loop {
       _ = await Window.next_frame()
@@ -104,7 +104,7 @@ view WildYards(on.choose: Yard) {
 
   <p class="muted visited">"Go back to"</p>
   <div class="stops">
-    for at, yard in shelf.wild_yards key yard.key() {
+    for at, yard in saving.wild_yards key yard.key() {
       <YardCard yard={yard} is_scored={at < @scored} on.choose={on.choose(yard)}/>
     }
   </div>

@@ -4,8 +4,9 @@
 // tab saves next.
 import storage
 import ./rules/casebook { Casebook }
-import ./rules/filing { Desk, Shelf }
+import ./rules/desk { Desk }
 import ./rules/puzzle { Puzzle }
+import ./rules/shelf { Shelf }
 import ./rules/yards { Yard }
 
 const storage_key = "casebooks"
@@ -58,7 +59,7 @@ pub fn erase(yard: Yard, puzzle: Puzzle) {
 
 pub fn dismiss_loss(yard: Yard) { @lost_in.retain(other => other != yard) }
 
-fn parse(text: Text?) -> Shelf { filing.parse(text else return Shelf.empty()) }
+fn parse(text: Text?) -> Shelf { Shelf.parse(text else return Shelf.empty()) }
 
 fn catch_up() {
   text = Storage.get(:local, storage_key)

@@ -1,3 +1,4 @@
+import ./desk { Desk }
 import ./trial { Trial }
 
 // Two of these have the same number of dogs, so one's book would fit the other.
@@ -18,7 +19,7 @@ fn expect_others_spared(victim: Size, puzzles: [Puzzle], spoil: fn(Str) -> Text)
     members.push("\"{yard.key()}\":{if at == victim { spoil(text) } else { text }}")
   }
 
-  shelf = parse(`{"books":{` + members.join(",") + `},"last_key":"two_sleds"}`)
+  shelf = Shelf.parse(`{"books":{` + members.join(",") + `},"last_key":"two_sleds"}`)
   for at, yard in sample_yards() {
     if at != victim {
       expect shelf.book(yard, puzzles[at]) == sample_book(at, yard.size())
@@ -65,8 +66,8 @@ test "damage that's been salvaged once can't bring back an old copy of another y
   (first, second) = (sample_yards()[0], sample_yards()[1])
   unclosed = json.encode(sample_book(0, 4)).strip_suffix("}") else panic("a book is an object")
   books = `"first_snow":` + unclosed + `,"two_sleds":` + json.encode(sample_book(1, 6))
-  var desk = Desk(parse(`{"books":{` + books + "}}"))
+  var desk = Desk(Shelf.parse(`{"books":{` + books + "}}"))
   desk.erase(first, sample_puzzles[0])
   desk.erase(second, sample_puzzles[1])
-  expect parse(desk.shown().text() + "!").book(second, sample_puzzles[1]) == Casebook(6)
+  expect Shelf.parse(desk.shown().text() + "!").book(second, sample_puzzles[1]) == Casebook(6)
 }
