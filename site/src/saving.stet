@@ -1,4 +1,14 @@
-// The player's casebooks, which are kept in the browser.
+// Keeps the player's casebooks in the browser's storage. A move, such as a trial, goes this way:
+//
+// 1. `catch_up` reads the storage, in case another tab has saved. The text there is an Archive
+//    (rules/archive.stet), which is read into a Shelf (rules/shelf.stet), with an Entry for each
+//    yard.
+// 2. `change` makes the move on a copy of the yard's Casebook, and files that with this tab's Desk
+//    (rules/desk.stet). The desk checks that it undoes nothing, and holds it as a Draft.
+// 3. `Desk.shown` lays the drafts over the stored shelf, and that's what the page shows.
+// 4. `save` writes that shelf as an archive, and begins a clear desk with it. If there's no room,
+//    the drafts stay, and the page says "Not saved". They go with the next save, unless step 1 has
+//    found another tab's work in the same yard by then.
 //
 // This isn't a storage.slot, since one that has failed to save can't be merged with what another
 // tab saves next.
@@ -9,7 +19,9 @@ import ./rules/puzzle { Puzzle }
 import ./rules/shelf { Shelf }
 import ./rules/yards { Yard }
 
+// Players' browsers have work under these keys, so they can't be renamed.
 const storage_key = "casebooks"
+const backup_key = "casebooks.unread"
 
 // The text that this tab last read or wrote.
 var seen = Storage.get(:local, storage_key)
@@ -34,27 +46,30 @@ pub fn is_damaged(yard: Yard, puzzle: Puzzle) -> Bool { @shown.is_damaged(yard, 
 
 pub fn is_all_damaged(open: Yard, puzzle: Puzzle) -> Bool { @shown.is_all_damaged(open, puzzle) }
 
+// Notes that this yard is the one to come back to, which saves any drafts too.
 pub fn bookmark(yard: Yard) {
   catch_up()
   save(yard)
 }
 
-// The change is made to the newest saved book, so it doesn't undo what another tab has done.
 pub fn change<R: Owned>(yard: Yard, puzzle: Puzzle, make_change: pure fn(edit Casebook) -> R) -> R {
+  move_in(yard, () => {
+    var changed = book(yard, puzzle)
+    outcome = make_change(edit changed)
+    @desk.file(yard, puzzle, changed)
+    outcome
+  })
+}
+
+pub fn erase(yard: Yard, puzzle: Puzzle) { move_in(yard, () => @desk.erase(yard, puzzle)) }
+
+// A move is made on the newest saved work, so it doesn't undo what another tab has done.
+fn move_in<R: Owned>(yard: Yard, make_move: fn() -> R) -> R {
   catch_up()
-  var changed = book(yard, puzzle)
-  outcome = make_change(edit changed)
-  @desk.file(yard, puzzle, changed)
+  outcome = make_move()
   @has_moved = true
   save(yard)
   outcome
-}
-
-pub fn erase(yard: Yard, puzzle: Puzzle) {
-  catch_up()
-  @desk.erase(yard, puzzle)
-  @has_moved = true
-  save(yard)
 }
 
 pub fn dismiss_loss(yard: Yard) { @lost_in.retain(other => other != yard) }
@@ -71,9 +86,8 @@ fn catch_up() {
   @seen = text
 }
 
-// If there's no room, the drafts stay on the desk for the next try.
 fn save(last_open: Yard) {
-  if @shown.original is some(original) and not set_aside(original) { return }
+  if @shown.backup is some(old_text) and not back_up(old_text) { return }
   shelf = @shown.saved_from(last_open)
   text = shelf.text()
   if not Storage.set(:local, storage_key, text) { return }
@@ -82,12 +96,12 @@ fn save(last_open: Yard) {
 }
 
 // Keeps a copy under a key of its own, and gives false if there's no room.
-fn set_aside(text: Str) -> Bool {
-  var key = "{storage_key}.unread", count = 1
+fn back_up(text: Str) -> Bool {
+  var key: Text = backup_key, count = 1
   while Storage.get(:local, key) is some(kept) {
     if kept == text { return true }
     count += 1
-    key = "{storage_key}.unread.{count}"
+    key = "{backup_key}.{count}"
   }
 
   Storage.set(:local, key, text)

@@ -9,13 +9,17 @@ pub data Archive {
   last_key: Text = "",
 
   // The damaged books that moves have since replaced.
-  unread: List<RawJson> = [],
+  replaced: List<RawJson> = [],
 
   // Whether this began as what could be picked out of a text that wasn't an archive.
   was_garbled: Bool = false,
 }
 
-pub Archive is Json { omits_defaults = true }
+// Saves that players already have call the replaced books "unread".
+pub Archive is Json {
+  omits_defaults = true
+  replaced as "unread"
+}
 
 // One yard's saved text, and the book that's in it, if that can be read. The text is what's written
 // back, so damage is kept, and a save only has to encode the books that have changed. Each is made

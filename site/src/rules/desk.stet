@@ -32,10 +32,11 @@ pub fn Desk.shown(self) -> Shelf {
   claim every key, entry in @stored.entries { @drafts.has(key) or result.entries.get(key) == entry }
 
   // Nor does a move erase the damaged work that it replaces.
-  claim every written in @stored.unread { result.unread.has(written) }
+  claim every text in @stored.replaced { result.replaced.has(text) }
   claim every key, draft in @drafts {
     if @stored.entries.get(key) is some(entry) {
-      result.unread.has(entry.text) or (entry.book is some(book) and book.belongs_to(draft.puzzle))
+      result.replaced.has(entry.text)
+        or (entry.book is some(book) and book.belongs_to(draft.puzzle))
     }
   }
 

@@ -6,23 +6,24 @@ import ./puzzle { Puzzle }
 import ./yards { Yard }
 
 pub type Shelf {
-  // Each is filed under its yard's key.
+  // These four are the archive's, with each book read into an entry.
   pub readonly entries: Map<Text, Entry> = Map(),
   last_key: Text = "",
-  pub readonly unread: List<RawJson> = [],
+  pub readonly replaced: List<RawJson> = [],
   was_garbled: Bool = false,
 
-  // The text that it was read from, if it wouldn't be written back just as it was.
-  pub readonly original: Text? = none,
+  // The whole text that it was read from, if that wouldn't be written back just as it was. It has
+  // to be copied to another key before a save goes over it.
+  pub readonly backup: Text? = none,
 }
 
 pub fn Shelf.empty() -> Shelf { Shelf {} }
 
 pub fn Shelf.parse(text: Str) -> Shelf {
-  claim result.text() == text or result.original == text
+  claim result.text() == text or result.backup == text
 
   var shelf = from_archive(archive.decode<Archive>(text) else archive.salvage(text))
-  if shelf.text() != text { shelf.original = text }
+  if shelf.text() != text { shelf.backup = text }
   shelf
 }
 
@@ -30,27 +31,32 @@ pub fn Shelf.text(self) -> Text { json.encode(@to_archive()) }
 
 fn from_archive(saved: Archive) -> Shelf {
   claim every key, text in saved.books { result.entries.get(key)?.text == text }
-  claim result.unread == saved.unread
+  claim result.replaced == saved.replaced
 
   var entries = Map<Text, Entry>()
   for key, text in saved.books { entries[key] = Entry.read(text) }
-  Shelf { entries, last_key: saved.last_key, unread: saved.unread, was_garbled: saved.was_garbled }
+  Shelf {
+    entries,
+    last_key: saved.last_key,
+    replaced: saved.replaced,
+    was_garbled: saved.was_garbled,
+  }
 }
 
 fn Shelf.to_archive(self) -> Archive {
   claim every key, entry in @entries { result.books.get(key) == entry.text }
-  claim result.unread == @unread
+  claim result.replaced == @replaced
 
   var books = Map<Text, RawJson>()
   for key, entry in @entries { books[key] = entry.text }
-  Archive { books, last_key: @last_key, unread: @unread, was_garbled: @was_garbled }
+  Archive { books, last_key: @last_key, replaced: @replaced, was_garbled: @was_garbled }
 }
 
 pub fn Shelf.last_yard(self) -> Yard? { yards.from_key(@last_key) }
 
 // The shelf as it is once it's been saved from this yard.
 pub fn Shelf.saved_from(take self, yard: Yard) -> Shelf {
-  Shelf { ..self, last_key: yard.key(), original: none }
+  Shelf { ..self, last_key: yard.key(), backup: none }
 }
 
 // The book that's filed under this key, if there's one that can be read.
@@ -90,7 +96,7 @@ pub fn Shelf.is_all_damaged(self, open: Yard, puzzle: Puzzle) -> Bool {
 // Files this as the yard's book. If what was there is damaged, its text is kept.
 pub fn Shelf.put(edit self, yard: Yard, puzzle: Puzzle, book: Casebook) {
   if @entries.get(yard.key()) is some(entry) and @is_damaged(yard, puzzle) {
-    @unread.push(entry.text)
+    @replaced.push(entry.text)
   }
 
   @entries[yard.key()] = Entry.holding(book)

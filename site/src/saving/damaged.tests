@@ -103,6 +103,8 @@ test "later damage doesn't take the place of earlier damage in storage" {
 
   for text in [`{"bo`, `{"boo!`, "71", "72"] { expect is_in_storage(tab, text) }
   expect tab.stored(:local, "casebooks.unread") == `{"bo`
+  expect tab.stored(:local, "casebooks.unread.2") == `{"boo!`
+  expect saved_text(tab).contains(`"unread":[71,72]`)
 }
 
 test "damaged text outlasts a move that couldn't be saved" {
