@@ -59,13 +59,6 @@ pub action ask() {
   if await questions.ask(yard, "Take a hint?", detail, "Take the hint") { give(yard, true) }
 }
 
-// Stopping the action takes its question away.
-task drop_question {
-  restart on game.yard
-
-  ask.stop()
-}
-
 fn give(yard: Yard, may_cost_star: Bool) {
   if yard != game.yard { panic("a hint is for the open yard") }
   (puzzle, open, setup) = (game.puzzle, notes.subject, stage.setup)

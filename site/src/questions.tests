@@ -45,6 +45,14 @@ test "going on to the next yard drops the question about starting over" {
   expect star_count(tab) == 3
 }
 
+test "a question that has lapsed leaves no trace, and can be asked again" {
+  tab = win_while_asked()
+  tab.click("On to It Takes Two")
+  expect tab.screen() == open_tab(tab.address()).screen()
+  start_yard_over(tab, "It Takes Two")
+  expect star_count(tab) == 0
+}
+
 test "for a player who stays, the question about starting over stands" {
   tab = win_while_asked()
   tab.click("Stay a while")
@@ -61,6 +69,7 @@ test "going on to the next yard drops the question about a hint" {
   skim_trial(other, "...S")
   tab.click("On to It Takes Two")
   expect not is_asking(tab) and hint_count(tab) == "" and hint_count(other) == ""
+  expect tab.screen() == open_tab(tab.address()).screen()
   tab.click("Hint")
   expect tab.is_visible("Take a hint?") and hint_count(tab) == ""
 }

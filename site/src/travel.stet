@@ -1,7 +1,8 @@
-// Going from one yard to another.
+// Going from one yard to another, and starting one over.
 import router
 import ./game
 import ./notes
+import ./questions
 import ./rules/wild { Pack }
 import ./rules/yards { Yard }
 import ./saving
@@ -26,7 +27,12 @@ task name_first_yard {
 
 pub fn go_wild(pack: Pack) { go_to(:wild(pack, Random.below(yards.seed_count))) }
 
-pub fn start_over(yard: Yard) {
+pub action start_over() {
+  skip if running
+
+  yard = copy game.yard
+  detail = "Your trials, map and stars for {yard.title()} will be erased."
+  if not await questions.ask(yard, "Start over?", detail, "Erase") { return }
   saving.erase(yard, yard.puzzle())
   go_to(yard)
 }

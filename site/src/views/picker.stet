@@ -2,7 +2,6 @@
 import icons { Icon }
 import widgets/dialog
 import ../game
-import ../questions
 import ../rules/casebook { Star }
 import ../rules/puzzle { Puzzle }
 import ../rules/wild { Pack }
@@ -60,7 +59,7 @@ pub view Picker(on.close) {
       <button
         class="ghost"
         on.click={
-          start_over()
+          travel.start_over()
           on.close()
         }
       >
@@ -69,21 +68,6 @@ pub view Picker(on.close) {
       </button>
     </footer>
   </dialog.Dialog>
-}
-
-action start_over() {
-  skip if running
-
-  yard = copy game.yard
-  detail = "Your trials, map and stars for {yard.title()} will be erased."
-  if await questions.ask(yard, "Start over?", detail, "Erase") { travel.start_over(yard) }
-}
-
-// Stopping the action takes its question away.
-task drop_question {
-  restart on game.yard
-
-  start_over.stop()
 }
 
 // A wild yard has to be made up again to be scored, which takes about 10 ms for ten dogs. So that a
