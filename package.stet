@@ -12,6 +12,9 @@ limits site
   only site/src/rules/desk may use site/src/rules/shelf.Shelf.put
   only site/src/saving may use site/src/rules/desk.Desk.new
 
+  // Every move goes through game, which ends the message about a broken link.
+  only site/src/game may use site/src/saving.change, site/src/saving.erase
+
   // A saved book has the trial that's still playing. The rest of the page reads stage's books.
   only site/src/stage may use site/src/saving.book
 

@@ -30,9 +30,6 @@ var desk = Desk(parse(@seen))
 // The yards in which another tab's work has displaced moves that weren't saved.
 pub var lost_in = List<Yard>()
 
-// Whether a move has been made in this tab, saved or not.
-pub var has_moved = false
-
 live other_tabs = storage.watch(storage_key, on.outside_change: catch_up())
 live shown = @desk.shown()
 
@@ -67,7 +64,6 @@ pub fn erase(yard: Yard, puzzle: Puzzle) { move_in(yard, () => @desk.erase(yard,
 fn move_in<R: Owned>(yard: Yard, make_move: fn() -> R) -> R {
   catch_up()
   outcome = make_move()
-  @has_moved = true
   save(yard)
   outcome
 }

@@ -5,7 +5,6 @@ import ./notes
 import ./questions
 import ./rules/wild { Pack }
 import ./rules/yards { Yard }
-import ./saving
 import ./stage
 
 pub fn go_to(yard: Yard) {
@@ -22,7 +21,7 @@ fn show_address() { router.replace("?yard={game.yard.key()}") }
 // so that a bookmark of it goes on leading to wherever the player has got to. A broken link is
 // always replaced.
 task name_first_yard {
-  if game.is_stand_in or game.yard is :wild(_, _) { show_address() }
+  if game.has_broken_link or game.yard is :wild(_, _) { show_address() }
 }
 
 pub fn go_wild(pack: Pack) { go_to(:wild(pack, Random.below(yards.seed_count))) }
@@ -33,6 +32,6 @@ pub action start_over() {
   yard = copy game.yard
   detail = "Your trials, map and stars for {yard.title()} will be erased."
   if not await questions.ask(yard, "Start over?", detail, "Erase") { return }
-  saving.erase(yard, yard.puzzle())
+  game.erase(yard)
   go_to(yard)
 }

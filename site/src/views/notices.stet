@@ -11,7 +11,7 @@ pub view Notices() {
   }
 
   <div id="warnings" class="warnings" role="status">
-    if game.is_stand_in and not saving.has_moved { <p>"That link names no yard."</p> }
+    if game.has_broken_link { <p>"That link names no yard."</p> }
     if saving.is_all_damaged(game.yard, game.puzzle) { <p>"Your saved work couldn't be read."</p> }
     if saving.is_damaged(game.yard, game.puzzle) {
       <p>"Your saved work for {game.yard.title()} couldn't be read."</p>
