@@ -1,4 +1,7 @@
-// All that the player has done in one yard. This is what's saved.
+// All that the player has done in one yard, which is what's saved, and the moves that change it.
+// Its parts, in casebook/, only read a book. The claims on every method hold there too.
+part casebook/explanations, casebook/hints, casebook/stars
+
 import json { Json }
 import ./clues { Clue, explains, explains_all, fits_all }
 import ./chorus
@@ -191,120 +194,6 @@ pub fn Casebook.check(edit self, puzzle: Puzzle) -> Verdict {
   found
 }
 
-// The hint for a player who has this dog's page open, and this trial set up.
-pub fn Casebook.hint_for(self, puzzle: Puzzle, open: Dog, setup: Trial) -> Hint {
-  require @belongs_to(puzzle) and open < @map.size
-  claim @is_confirmed == (result is :start(_, _) | :sound_siren(_))
-
-  // A fact follows from the trials, is true of the real dog, and isn't on the map yet.
-  claim if result is :fact(dog, fact) {
-    dog < @map.size
-      and (every ear: Ear {
-        if is_left(ear, dog, self, puzzle) { is_true_of(fact, ear) }
-      })
-      and not is_true_of(fact, @map[dog])
-      and if is_playable(puzzle.ears) { is_true_of(fact, puzzle.ears[dog]) }
-  }
-
-  // A question's trial rules out an explanation, whatever the dog does.
-  claim if result is :question(dog, sirens, _, _) {
-    every trial: Trial {
-      if trial.starts_just(sirens, puzzle.size()) {
-        any ear: Ear {
-          is_left(ear, dog, self, puzzle)
-            and not explains(ear, dog, trial, chorus.run(puzzle.ears, trial))
-        }
-      }
-    }
-  }
-
-  // Nobody is sent to check a wrong map, or to sound sirens that miss the target.
-  claim if result is :check_map and is_playable(puzzle.ears) { @map == puzzle.ears }
-  claim if result is :sound_siren(sirens) { is_winning(sirens, puzzle.ears, puzzle.target()) }
-  claim if result is :start(dog, _) {
-    any starters: List<Dog> {
-      starters.has(dog) and is_winning(starters, puzzle.ears, puzzle.target())
-    }
-  }
-
-  if @is_confirmed {
-    return hint.about_starters(@map, puzzle.target(), setup.dogs_with(:siren))
-  }
-
-  left = @explanations_by_dog(puzzle)
-  found = hint.about_map(@map, left, open)
-  if found is :question(dog, sirens, _, _) {
-    prove every trial: Trial {
-      if trial.starts_just(sirens, puzzle.size()) {
-        any ear in left[dog] {
-          not explains(ear, dog, trial, chorus.run(puzzle.ears, trial))
-        }
-      }
-    } by {
-      hint.question_rules_one_out(puzzle.ears, left[dog], dog, sirens, trial)
-    }
-  }
-
-  found
-}
-
-// Two yards that have given the same evidence give the same hint: the same choruses, the same most
-// friends that a dog has, the same target, and the same answer on whether the map is true.
-pub proof fn same_evidence_same_hint(
-  book: Casebook,
-  one: Puzzle,
-  other: Puzzle,
-  open: Dog,
-  setup: Trial,
-) {
-  require book.belongs_to(one) and book.belongs_to(other) and open < book.map.size
-  require one.max_friends() == other.max_friends() and one.target() == other.target()
-  require every trial in book.trials {
-    chorus.run(one.ears, trial) == chorus.run(other.ears, trial)
-  }
-
-  claim if book.hint_for(one, open, setup) returns first
-      and book.hint_for(other, open, setup) returns second {
-    first == second
-  }
-
-  prove every dog in all_dogs(book.map.size) {
-    if book.explanations_of(dog, one) returns first
-        and book.explanations_of(dog, other) returns second {
-      identical(first, second)
-    }
-  } by {
-    flat_map_same(
-      book.trials,
-      trial => clues.clues_in(trial, chorus.run(one.ears, trial), dog),
-      book.trials,
-      trial => clues.clues_in(trial, chorus.run(other.ears, trial), dog),
-    )
-  }
-
-  prove if book.explanations_by_dog(one) returns first
-      and book.explanations_by_dog(other) returns second {
-    identical(first, second)
-  }
-}
-
-// Whether the player could still believe that the dog has this ear.
-spec fn is_left(ear: Ear, dog: Dog, book: Casebook, puzzle: Puzzle) -> Bool {
-  is_possible(ear, dog, puzzle.size())
-    and ear.friends.size <= puzzle.max_friends()
-    and explains_all(ear, dog, puzzle.ears, book.trials)
-}
-
-// Whether the next hint would lose a star that could still be won.
-pub fn Casebook.would_hint_cost_star(self, puzzle: Puzzle) -> Bool {
-  require @belongs_to(puzzle)
-  claim if result { not @is_confirmed and @is_unaided() }
-
-  not @is_confirmed
-    and @is_unaided()
-    and not hint.are_all_settled(@map, @explanations_by_dog(puzzle))
-}
-
 // Gives a hint and counts it, unless the yard is solved, or the player hasn't agreed to its price.
 pub fn Casebook.take_hint(
   edit self,
@@ -334,112 +223,6 @@ pub fn Casebook.take_hint(
   found = @hint_for(puzzle, open, setup)
   if found.advice() is some(advice) and not @hints.has(advice) { @hints.push(advice) }
   found
-}
-
-// Whether the map has been drawn with no wrong guess or hint, so far.
-pub fn Casebook.is_unaided(self) -> Bool {
-  claim result
-    == (@failed_checks == 0 and every advice in @hints { advice is :start(_) | :sound_siren })
-
-  @failed_checks == 0 and not @hints.any(advice => advice.is_about_map())
-}
-
-pub type Star = true_map | first_check | full_chorus
-
-// This doesn't mention the target, so the last star doesn't rest on that number being right.
-spec fn deserves(book: Casebook, star: Star, ears: [Ear]) -> Bool {
-  match star {
-    :true_map => book.is_confirmed
-    :first_check => book.is_confirmed
-      and book.failed_checks == 0
-      and every advice in book.hints { advice is :start(_) | :sound_siren }
-    :full_chorus => any trial in book.trials {
-      raises(ears, trial) and every other: Trial {
-        if raises(ears, other) { other.starter_count() >= trial.starter_count() }
-      }
-    }
-  }
-}
-
-pub fn Casebook.has_earned(self, star: Star, puzzle: Puzzle) -> Bool {
-  claim result == deserves(self, star, puzzle.ears)
-
-  // Neither of the map's stars goes to a wrong map, however the book was saved.
-  claim if result and star != :full_chorus and @belongs_to(puzzle) { @map == puzzle.ears }
-
-  match star {
-    :true_map => @is_confirmed
-    :first_check => @is_confirmed and @is_unaided()
-    :full_chorus => @fewest_starters(puzzle) == puzzle.target()
-  }
-}
-
-pub fn Casebook.stars(self, puzzle: Puzzle) -> List<Star> {
-  claim every star: Star { result.has(star) == deserves(self, star, puzzle.ears) }
-  claim result.all_distinct(star => star)
-
-  Star.all.filter(star => @has_earned(star, puzzle))
-}
-
-pub fn Casebook.is_solved(self, puzzle: Puzzle) -> Bool {
-  claim result
-    == (deserves(self, :true_map, puzzle.ears) and deserves(self, :full_chorus, puzzle.ears))
-
-  @has_earned(:true_map, puzzle) and @has_earned(:full_chorus, puzzle)
-}
-
-// The fewest starters with which the player has raised the entire yard.
-pub fn Casebook.fewest_starters(self, puzzle: Puzzle) -> Size? {
-  claim every trial in @trials {
-    if raises(puzzle.ears, trial) { result is some(fewest) and fewest <= trial.starter_count() }
-  }
-
-  claim if result is some(fewest) {
-    any trial in @trials {
-      raises(puzzle.ears, trial) and trial.starter_count() == fewest
-    }
-  }
-
-  @trials.filter(trial => raises(puzzle.ears, trial)).map(trial => trial.starter_count()).min()
-}
-
-pub fn Casebook.clues_about(self, dog: Dog, puzzle: Puzzle) -> List<Clue> {
-  claim every ear: Ear {
-    fits_all(ear, result) == explains_all(ear, dog, puzzle.ears, @trials)
-  }
-
-  clues.sharpest(
-    @trials.flat_map(trial => clues.clues_in(trial, chorus.run(puzzle.ears, trial), dog))
-  )
-}
-
-// Every ear that the dog could still have, as far as the player can tell.
-pub fn Casebook.explanations_of(self, dog: Dog, puzzle: Puzzle) -> List<Ear> {
-  require dog < puzzle.size()
-  claim result.all_distinct(ear => ear)
-  claim every ear: Ear {
-    result.has(ear)
-      == (is_possible(ear, dog, puzzle.size())
-        and ear.friends.size <= puzzle.max_friends()
-        and explains_all(ear, dog, puzzle.ears, @trials))
-  }
-
-  // The truth is never ruled out, so a player who trusts the last explanation loses no star.
-  claim if is_playable(puzzle.ears) { result.has(puzzle.ears[dog]) }
-  claim if is_playable(puzzle.ears) and result.size == 1 { result[0] == puzzle.ears[dog] }
-
-  clues.explanations(@clues_about(dog, puzzle), all_but(dog, puzzle.size()), puzzle.max_friends())
-}
-
-fn Casebook.explanations_by_dog(self, puzzle: Puzzle) -> List<List<Ear>> {
-  claim result.size == puzzle.size()
-  claim every dog, left in result {
-    left.all_distinct(ear => ear)
-      and (every ear: Ear { left.has(ear) == is_left(ear, dog, self, puzzle) })
-      and if is_playable(puzzle.ears) { left.has(puzzle.ears[dog]) }
-  }
-
-  all_dogs(puzzle.size()).map(dog => @explanations_of(dog, puzzle))
 }
 
 // The book as it reads while this trial's chorus is still playing, so that it doesn't spoil the
