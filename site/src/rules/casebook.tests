@@ -32,7 +32,7 @@ test "a check that gives nothing away is free" {
   expect book.check(Puzzle(relay)) is :contradicted(2, _)
   book.set_threshold(2, 2)
   expect book.check(Puzzle(relay)) == :correct
-  expect book.stars(Puzzle(relay)) == [:true_map, :first_check, :full_chorus]
+  expect book.stars(Puzzle(relay)) == [:true_map, :unaided_map, :full_chorus]
 }
 
 test "a check that shows a new trial costs a star, and checking again costs no more" {
@@ -83,7 +83,7 @@ test "a hint on a confirmed map is counted, and leaves its stars alone" {
   expect book.take_hint(puzzle, 0, trial_of(".S.."), false) == :start(0, [0])
   expect book.take_hint(puzzle, 0, trial_of("SS.."), false) == :sound_siren([0])
   expect book.take_hint(puzzle, 0, trial_of("..S."), false) == :sound_siren([2])
-  expect book.hints.size == 2 and book.stars(puzzle) == [:true_map, :first_check]
+  expect book.hints.size == 2 and book.stars(puzzle) == [:true_map, :unaided_map]
   book.record(trial_of("S..."))
   expect book.take_hint(puzzle, 0, trial_of("...."), true) is none and book.hints.size == 2
 }

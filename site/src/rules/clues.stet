@@ -6,9 +6,7 @@ import ./trial { Trial }
 // While just these dogs were howling, the dog either joined on the next beat or stayed quiet.
 pub data Clue { voices: List<Dog>, did_join: Bool }
 
-pub fn fits(ear: Ear, clue: Clue) -> Bool {
-  (ear.friends.count(friend => clue.voices.has(friend)) >= ear.threshold) == clue.did_join
-}
+pub fn fits(ear: Ear, clue: Clue) -> Bool { ear.is_set_off_by(clue.voices) == clue.did_join }
 
 // Whether a dog with this ear would have done just what `dog` did, on every beat of the chorus. It
 // doesn't mention clues, so that they can be held against it.

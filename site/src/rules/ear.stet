@@ -43,6 +43,11 @@ pub fn Ear.suits(self, dog: Dog, size: Size) -> Bool {
   @friends.all(friend => friend < size and friend != dog) and @threshold <= max(@friends.size, 1)
 }
 
+// Whether enough of its friends are among these voices.
+pub fn Ear.is_set_off_by(self, voices: [Dog]) -> Bool {
+  @friends.count(friend => voices.has(friend)) >= @threshold
+}
+
 // Adds the friend, or takes it away. The threshold comes down if it could no longer be met.
 pub fn Ear.toggle(edit self, friend: Dog) {
   claim every dog: Dog {

@@ -186,7 +186,7 @@ fn evenest_split(left: [Ear], dog: Dog, size: Size) -> List<Dog> {
 fn count_joining(left: [Ear], sirens: [Dog]) -> Size {
   claim result == left.count(ear => joins(ear, sirens))
 
-  left.count(ear => ear.friends.count(friend => sirens.has(friend)) >= ear.threshold)
+  left.count(ear => ear.is_set_off_by(sirens))
 }
 
 // Whichever way the dog goes in a question's trial, one of its explanations had it go the other.

@@ -2,6 +2,8 @@
 // alone. This is proved, and none of it is ever run.
 import ./ear { Dog, Ear, Friends }
 
+// The claims' own word for `Ear.is_set_off_by`. It's kept apart, so that a slip there can't change
+// it.
 pub spec fn joins(ear: Ear, group: [Dog]) -> Bool {
   ear.friends.count(friend => group.has(friend)) >= ear.threshold
 }

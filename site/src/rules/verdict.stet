@@ -127,8 +127,7 @@ fn telling_trial(ears: [Ear], map: [Ear], dog: Dog) -> Trial {
   for at, starters in groups {
     invariant every tried in groups[..at] { joins(ears[dog], tried) == joins(map[dog], tried) }
 
-    joining = clues.Clue { voices: starters, did_join: true }
-    if clues.fits(ears[dog], joining) == clues.fits(map[dog], joining) { continue }
+    if ears[dog].is_set_off_by(starters) == map[dog].is_set_off_by(starters) { continue }
     var trial = Trial { roles: List.filled(ears.size, Role.indoors) }
     trial.roles[dog] = :listening
     for starter in starters { trial.roles[starter] = :siren }
@@ -149,6 +148,5 @@ proof fn first_beat(ears: [Ear], trial: Trial, dog: Dog, starters: [Dog]) {
     starters.has(other) == (other < ears.size and trial.roles[other] == :siren)
   }
 
-  claim (chorus.run(ears, trial).entries[dog] == some(1))
-    == clues.fits(ears[dog], clues.Clue { voices: starters, did_join: true })
+  claim (chorus.run(ears, trial).entries[dog] == some(1)) == joins(ears[dog], starters)
 }

@@ -12,7 +12,7 @@ pub view Goals(...ul) {
 
 view Goal(star: Star) {
   live is_earned = stage.book.has_earned(star, game.puzzle)
-  live is_lost = star == :first_check and not stage.book.is_unaided()
+  live is_lost = star == :unaided_map and not stage.book.is_unaided()
 
   <li class.lost={@is_lost}>
     <StarMark is_earned={@is_earned}/>
@@ -32,7 +32,7 @@ pub view StarMark(is_earned: Bool) {
 fn wording(star: Star) -> Text {
   match star {
     :true_map => "Draw the true map"
-    :first_check => "Map it with no wrong guess or hint"
+    :unaided_map => "Map it with no wrong guess or hint"
     :full_chorus => {
       target = game.puzzle.target()
       goal = "Raise the yard with {target.with_noun("starter", "starters")}"

@@ -1,13 +1,13 @@
 // The three stars, and when a book has earned them.
 part of casebook
 
-pub type Star = true_map | first_check | full_chorus
+pub type Star = true_map | unaided_map | full_chorus
 
 // This doesn't mention the target, so the last star doesn't rest on that number being right.
 spec fn deserves(book: Casebook, star: Star, ears: [Ear]) -> Bool {
   match star {
     :true_map => book.is_confirmed
-    :first_check => book.is_confirmed
+    :unaided_map => book.is_confirmed
       and book.failed_checks == 0
       and every advice in book.hints { advice is :start(_) | :sound_siren }
     :full_chorus => any trial in book.trials {
@@ -34,7 +34,7 @@ pub fn Casebook.has_earned(self, star: Star, puzzle: Puzzle) -> Bool {
 
   match star {
     :true_map => @is_confirmed
-    :first_check => @is_confirmed and @is_unaided()
+    :unaided_map => @is_confirmed and @is_unaided()
     :full_chorus => @fewest_starters(puzzle) == puzzle.target()
   }
 }
