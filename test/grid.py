@@ -3,18 +3,15 @@
 
 They're a background, which a page test can't see. `stet test --scripts` runs this.
 """
-import json
 import sys
 import unittest
 
 sys.dont_write_bytecode = True
-import sound  # This has the browser, and a tab that's open at The Long Night.
-
-setUpModule = sound.setUpModule
+from browser import Tab, setUpModule
 
 WIDTHS = [320, 360, 414, 639, 640, 1024, 1280, 1920]
 
-# The sirens of some trials that leave a dog quiet, and the columns that each has.
+# The sirens of some trials in The Long Night that leave a dog quiet, and the columns that each has.
 TRIALS = {"a": 3, "bcde": 4, "bd": 5}
 
 # With the howls and the words left blank, any mark on a track is a grid line.
@@ -44,17 +41,11 @@ FIND_MARKS = """async (png, boxes) => {
 }"""
 
 
-def call(tab, function, *args):
-    return json.loads(tab.evaluate(f"({function})(...{json.dumps(args)})"))
-
-
 class Grid(unittest.TestCase):
     def check(self, tab, width, columns):
-        screen = dict(width=width, height=1400, deviceScaleFactor=1, mobile=False)
-        sound.browser.call("Emulation.setDeviceMetricsOverride", tab.session, **screen)
-        track, words = call(tab, MEASURE)
-        png = sound.browser.call("Page.captureScreenshot", tab.session)["data"]
-        marks, *crossings = call(tab, FIND_MARKS, png, [track, *words])
+        tab.set_screen(width, 1400)
+        track, words = tab.call(MEASURE)
+        marks, *crossings = tab.call(FIND_MARKS, tab.screenshot(), [track, *words])
 
         # A line that falls between two pixels is shared by them.
         lines = [x for x in marks if x - 1 not in marks]
@@ -67,7 +58,7 @@ class Grid(unittest.TestCase):
 
     def test_a_line_begins_each_column_and_none_crosses_stayed_quiet(self):
         for sirens, columns in TRIALS.items():
-            with sound.Tab() as tab:
+            with Tab("long_night") as tab:
                 tab.press(["m", *sirens, "s", "Escape"])
                 for width in WIDTHS:
                     with self.subTest(sirens=sirens, width=width):

@@ -7,10 +7,7 @@ import sys
 import unittest
 
 sys.dont_write_bytecode = True
-import sound  # This has the browser, and its tabs.
-from grid import call
-
-setUpModule = sound.setUpModule
+from browser import Tab, setUpModule
 
 # Where a press at the left, middle and right of a dog's house button would go.
 HOUSE = """dog => {
@@ -73,53 +70,44 @@ def widths(font):
     return [320, 340, 360, 390, 412, 480, 40 * font - 1, 40 * font, 64 * font - 1, 64 * font, 1920]
 
 
-def set_screen(tab, width, font):
+def lay_out(tab, width, font):
     """A phone's scroll bar takes no room, so there's none here either."""
-    screen = dict(width=width, height=800, deviceScaleFactor=1, mobile=False)
-    sound.browser.call("Emulation.setScrollbarsHidden", tab.session, hidden=True)
-    sound.browser.call("Emulation.setDeviceMetricsOverride", tab.session, **screen)
-    sound.browser.call("Page.setFontSizes", tab.session, fontSizes=dict(standard=font))
+    tab.set_screen(width, 800, font, has_scroll_bar=False)
     assert tab.evaluate("getComputedStyle(document.documentElement).fontSize") == f"{font}px"
-
-
-def press(tab, point):
-    for kind in ["mousePressed", "mouseReleased"]:
-        event = dict(type=kind, button="left", clickCount=1, **point)
-        sound.browser.call("Input.dispatchMouseEvent", tab.session, **event)
 
 
 class LargeText(unittest.TestCase):
     def assert_labels_apart(self, tab):
-        labels = call(tab, RULER)
+        labels = tab.call(RULER)
         for (_, _, end), (_, start, _) in zip(labels, labels[1:]):
             self.assertGreater(start - end, 2)
 
     def test_a_press_anywhere_across_a_house_button_takes_just_that_dog_indoors(self):
         for width, font in [(360, 24), (412, 20), (320, 16), (320, 24)]:
-            with self.subTest(width=width, font=font), sound.Tab() as tab:
-                set_screen(tab, width, font)
+            with self.subTest(width=width, font=font), Tab("long_night") as tab:
+                lay_out(tab, width, font)
                 for dog in range(10):
-                    for point in call(tab, HOUSE, dog):
-                        press(tab, point)
-                        self.assertEqual(call(tab, INDOORS), [dog])
-                        press(tab, point)
+                    for point in tab.call(HOUSE, dog):
+                        tab.click(**point)
+                        self.assertEqual(tab.call(INDOORS), [dog])
+                        tab.click(**point)
 
     def test_no_label_on_the_ruler_touches_the_next(self):
-        with sound.Tab() as tab:
-            set_screen(tab, 360, 24)
+        with Tab("long_night") as tab:
+            lay_out(tab, 360, 24)
             tab.press(["m", *"adg", "s", "Escape"])
-            self.assertEqual([words for words, _, _ in call(tab, RULER)], ["Siren", *"12345"])
+            self.assertEqual([words for words, _, _ in tab.call(RULER)], ["Siren", *"12345"])
             self.assert_labels_apart(tab)
 
     def test_every_name_and_house_button_is_whole_and_uncovered_at_any_width_and_font(self):
         for yard, sirens in YARDS.items():
-            with sound.Tab(yard) as tab:
+            with Tab(yard) as tab:
                 tab.press(["m", *sirens, "s", "Escape"])
                 for font in [16, 18, 20, 22, 24]:
                     for width in widths(font):
                         with self.subTest(yard=yard, width=width, font=font):
-                            set_screen(tab, width, font)
-                            self.assertEqual(call(tab, FAULTS), [])
+                            lay_out(tab, width, font)
+                            self.assertEqual(tab.call(FAULTS), [])
                             self.assert_labels_apart(tab)
 
 
