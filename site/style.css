@@ -43,10 +43,14 @@ dialog.confirm h2 { margin-bottom: 1rem; }
   html { font-size: 118%; }
 }
 
+/* In these queries a rem is the browser's font, so larger text gets the layout of a narrower screen. */
+
+/* The notebook goes under the yard. */
 @media (width < 64rem) {
   main { grid-template-columns: minmax(0, 1fr); }
 }
 
+/* A phone. The views' own sheets use this width too. */
 @media (width < 40rem) {
   .app { padding-inline: 0.5rem; }
 
@@ -55,8 +59,13 @@ dialog.confirm h2 { margin-bottom: 1rem; }
   .masthead h1 { font-size: 1.1rem; }
 }
 
-/* A phone with large text. */
+/*
+ * A phone with large text. The narrowest, at 320 pixels, is 20rem with the usual font, so it only
+ * gets here with a larger one. A bar that's one line elsewhere would run off the screen, so it wraps:
+ * the masthead, the tabs with their pager, and "Check my map" with its message.
+ */
 @media (width < 19rem) {
-  .masthead { flex-wrap: wrap; padding-block: 0.4rem; }
+  .wrapping-bar { flex-wrap: wrap; }
+  .masthead { padding-block: 0.4rem; }
   .masthead h1 { flex-basis: 100%; }
 }

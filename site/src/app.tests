@@ -95,7 +95,8 @@ test "the largest yard fits a phone" {
 }
 
 test "with the usual font, a phone has four dogs to a row, and a laptop has six" {
-  (yard, width, rows) = each(("long_night", 360, "4 4 2"), ("two_sleds", 1024, "6"))
+  (yard, width, rows) =
+    each(("long_night", 360, "4 4 2"), ("two_sleds", 345, "4 2"), ("two_sleds", 1024, "6"))
   tab = open_tab("/?yard={yard}")
   tab.resize(width, 2400)
   var counts = Map<Text, Int>()

@@ -4,7 +4,3 @@ p { margin: 0; color: var(--muted-foreground); font-size: 0.85rem; line-height: 
 .objection { color: var(--lamp); }
 .confirmed { background: color-mix(in srgb, var(--right) 12%, var(--card)); }
 .confirmed p { color: var(--right); font-size: 0.95rem; font-weight: 600; }
-
-@media (width < 19rem) {
-  .checker { flex-wrap: wrap; }
-}

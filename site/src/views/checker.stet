@@ -7,7 +7,7 @@ import ../rules/verdict { Verdict }
 import ../stage
 
 pub view Checker() {
-  <footer class="checker" class.confirmed={stage.book.is_confirmed} tabindex="-1">
+  <footer class="checker wrapping-bar" class.confirmed={stage.book.is_confirmed} tabindex="-1">
     if not stage.book.is_confirmed {
       <button class="primary" on.click={notes.check_map()}>
         <Icon name={icons.paw_print}/>"Check my map"

@@ -6,7 +6,3 @@ header > :global([role="tablist"]) { margin: 0; border: 0; box-shadow: none; }
 .panel :global(.logbook :is(th, tr:not(:hover) td)) { background: var(--card); }
 .panel :global(.logbook table) { width: 100%; min-width: 0 !important; }
 .pager { display: flex; align-items: center; gap: 0.2rem; color: var(--muted-foreground); font-size: 0.85rem; white-space: nowrap; }
-
-@media (width < 19rem) {
-  header { flex-wrap: wrap; }
-}

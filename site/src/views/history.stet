@@ -18,7 +18,7 @@ pub view History() {
   }
 
   <section class="panel" aria-label="Trials">
-    <header>
+    <header class="wrapping-bar">
       <tabs.Tabs
         id="history"
         aria-label="Trials"

@@ -55,7 +55,11 @@
 .contradicted .needs { background: #d02f26; color: #fff; }
 .contradicted .name::after { content: " ✕"; color: var(--wrong); }
 
-/* Where the text is large for the width, the ring is taller, so that nothing covers a name. */
+/*
+ * Names and thresholds don't shrink with the ring, so a narrow ring is taller and has more room
+ * around it, and nothing covers a name. That begins before style.css's 19rem for large text, since a
+ * yard of ten needs it with the usual font too, at 320 pixels beside a scroll bar.
+ */
 @media (width < 21rem) {
   .map { margin-block: 0.6rem; }
   .map > svg { aspect-ratio: 9 / 10; }

@@ -8,7 +8,7 @@ pub view Masthead() {
   var is_choosing = false
   var is_helping = false
 
-  <header class="masthead">
+  <header class="masthead wrapping-bar">
     <h1>"Who Starts the Howling"</h1>
     <button on.click={@is_choosing = true}><Icon name={icons.signpost}/>"Yards"</button>
     <button

@@ -64,29 +64,39 @@ hgroup p { margin: 0; color: #d5def7; }
 
 @keyframes flash { to { scale: 1.25; box-shadow: 0 0 34px 16px rgb(255 80 70 / 0.7); } }
 
-.tag { display: flex; align-items: center; border-radius: 1rem; background: #121b3b; font-size: 0.85rem; font-weight: 600; }
-.tag span { padding-inline: 0.7rem 0.3rem; color: var(--voice); }
+.tag { display: flex; align-items: center; border-radius: 1rem; background: #121b3b; font-size: var(--name-size, 0.75rem); font-weight: 600; }
+.tag span { padding-inline: var(--name-padding, 0.45rem 0.2rem); color: var(--voice); }
 .door { display: grid; place-items: center; width: 2rem; height: 1.75rem; padding: 0; border-radius: 1rem; background: #2a3866; color: #c5d1f2; }
 .door:hover { background: #3d4f8c; }
 .door[aria-pressed="true"] { background: var(--lamp); color: #3a2410; }
 button:focus-visible { outline: 3px solid #fff; box-shadow: 0 0 0 6px #121b3b; }
 
-/* A full row stays one row beside the notebook, by taking a phone's smaller names. */
+/*
+ * A name tag comes in three sizes. Each number below is from the width of Biscuit's, the widest:
+ *
+ *   full    5.83rem   from 40rem up, unless a row of six has no room for it
+ *   small   5.15rem   everywhere else, so it's the size that .tag has by itself
+ *   tight   4.95rem   where four small ones don't fit a row
+ */
+@media (width >= 40rem) {
+  .tag { --name-size: 0.85rem; --name-padding: 0.7rem 0.3rem; }
+}
+
+/* Six full tags need 6 × 5.83rem, and a little over. Beside the notebook, small ones keep the row. */
 @container (width < 35.2rem) {
-  .full .tag { font-size: 0.75rem; }
-  .full .tag span { padding-inline: 0.45rem 0.2rem; }
+  .full .tag { --name-size: initial; --name-padding: initial; }
+}
+
+/* Four small tags need 4 × 5.15rem, and a little over. At 360 pixels, a scroll bar leaves less. */
+@container (width < 20.8rem) {
+  .pack .tag { --name-padding: 0.35rem 0.1rem; }
 }
 
 @media (width < 40rem) {
   .pack, .pack.crowded { --dog-height: 6rem; gap: 0.4rem 0; padding: 0.6rem 0.25rem 0.8rem; }
+
+  /* Four dogs to a row, or as many as there's room for with tight tags. */
   .stand { width: max(25%, 4.95rem); }
   .entry { font-size: 0.7rem; }
   .siren { left: 0; width: 1.7rem; height: 1.7rem; }
-  .tag { font-size: 0.75rem; }
-  .tag span { padding-inline: 0.45rem 0.2rem; }
-}
-
-/* Tighter names keep four dogs to a row at 360 pixels, even beside a scroll bar. */
-@container (width < 20.8rem) {
-  .pack .tag span { padding-inline: 0.35rem 0.1rem; }
 }
