@@ -1,9 +1,20 @@
-import test_tabs { css, open_tab }
+import test_tabs { css, open_tab, wait }
 import ./playing {
-  Silence, choose, commentary, draw, entries, map_it_takes_two, run_trial, skim_trial,
+  Silence, choose, commentary, draw, entries, map_it_takes_two, run_trial, skim_trial, title,
 }
 
 with test_tabs, Speaker = Silence {}
+
+test "README.md's first trial runs as it's shown" {
+  tab = open_tab("/")
+  tab.click("Siren for Aspen")
+  expect title(tab) == "First Snow" and commentary(tab) == "Siren for Aspen."
+  tab.click("Sound the siren")
+  wait(4s)
+  expect commentary(tab) == "2 of 4 howled, from 1 starter."
+  expect tab.texts(css(".ruler > span")) == ["Siren", "1", "2"]
+  expect entries(tab) == ["started", "joined on beat 1", "stayed quiet", "stayed quiet"]
+}
 
 test "a dog has the siren or is indoors, but never both" {
   tab = open_tab("/")
