@@ -56,6 +56,8 @@ pub fn Shelf.last_yard(self) -> Yard? { yards.from_key(@last_key) }
 
 // The shelf as it is once it's been saved from this yard.
 pub fn Shelf.saved_from(take self, yard: Yard) -> Shelf {
+  claim identical(result.entries, old @entries) and result.replaced == old @replaced
+
   Shelf { ..self, last_key: yard.key(), backup: none }
 }
 
