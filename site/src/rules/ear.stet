@@ -45,7 +45,16 @@ pub fn Ear.suits(self, dog: Dog, size: Size) -> Bool {
 
 // Whether enough of its friends are among these voices.
 pub fn Ear.is_set_off_by(self, voices: [Dog]) -> Bool {
-  @friends.count(friend => voices.has(friend)) >= @threshold
+  claim result == (@friends.count(friend => voices.has(friend)) >= @threshold)
+
+  // One hint can ask this 400,000 times, so it stops as soon as it knows.
+  var wanted: Int = @threshold
+  for friend in @friends {
+    if voices.has(friend) { wanted -= 1 }
+    if wanted == 0 { return true }
+  }
+
+  false
 }
 
 // Adds the friend, or takes it away. The threshold comes down if it could no longer be met.
